@@ -1,0 +1,3 @@
+# rides
+
+Offers each village ride to one volunteer driver after another.

@@ -1,0 +1,39 @@
+// The volunteers, and what their vehicles can carry.
+import json { Json }
+
+// A driver's short name is also the name of their outbox, so it has to suit a folder.
+pub type Name = Text
+  where is_short_name(it), "has to be 1 to 255 lower-case letters, digits or hyphens, such as ann-t"
+
+fn is_short_name(name: Str) -> Bool {
+  1 <= name.size <= 255 and name.bytes.all(byte => byte is 'a'..='z' | '0'..='9' | '-')
+}
+
+// Text that a coordinator typed. It can't add a line to a message, or move a terminal's cursor.
+pub type Line = Text where is_line(it), "has to be one line of text, and not blank"
+
+fn is_line(text: Str) -> Bool {
+  not text.is_blank() and not text.char_list().any(char => char.is_unsafe_to_print())
+}
+
+// The room that a vehicle has, or that a ride needs. A passenger in a wheelchair takes no seat.
+pub data Room { seats: u8, wheelchairs: u8 }
+
+pub Room is Shown {
+  fn text(self) -> Text {
+    seats = Int(@seats).with_noun("seat", "seats")
+    wheelchairs = Int(@wheelchairs).with_noun("wheelchair", "wheelchairs")
+    if @wheelchairs == 0 {
+      seats
+    } else if @seats == 0 {
+      wheelchairs
+    } else {
+      "{seats}, {wheelchairs}"
+    }
+  }
+}
+
+pub data Driver { phone: Line, vehicle: Room }
+
+pub Room is Json
+pub Driver is Json

@@ -1,0 +1,69 @@
+// rides: offers each village ride to one volunteer driver after another.
+import cli
+import io
+import settings
+import system
+import unix { ProcessControl }
+import ./commands { Command }
+import ./scheme { Refusal, Scheme }
+import ./store
+
+// Offers each village ride to one volunteer driver after another.
+data Options {
+  dir: cli.File?,  // the scheme's folder, in place of RIDES_DIR
+  command: Command,
+}
+
+Options is cli.Cli { dir as "--dir FOLDER", command as "COMMAND" }
+
+const refused: u8 = 1
+const bad_usage: u8 = 2
+const file_trouble: u8 = 3
+
+fn run(folder: Path, command: Command) -> Text {
+  if command is :init(setup) {
+    store.set_up(folder, Scheme.new(setup.answer_time))
+    return "The scheme is set up.\n"
+  }
+
+  store.take_turn(folder, (edit scheme, now) => commands.run(command, edit scheme, now))
+}
+
+fn complain(exit_code: u8, message: Str) -> u8 {
+  io.report(exit_code, "rides: {system.unquoted_line(message)}")
+}
+
+fn report_problem(problem: store.Problem) -> u8 {
+  match problem {
+    :not_set_up => complain(bad_usage, "that folder has no scheme: check it, or run rides init")
+    :already_set_up => complain(refused, "that folder already has a scheme")
+    :damaged(why) => complain(file_trouble, "scheme.json is damaged, and was left alone: {why}")
+  }
+}
+
+fn main() -> u8 {
+  options = cli.read<Options>("rides") catch e { return cli.report(e) }
+
+  // There's no default, because a folder for each coordinator would split the scheme.
+  folder = options.dir?.path()
+    else settings.path("RIDES_DIR")
+    else return complain(bad_usage, "name the scheme's folder, with --dir or RIDES_DIR")
+
+  // Coordinators share the files through their group, and passengers' addresses are kept from
+  // everyone else, whatever umask each of them has.
+  _ = ProcessControl.umask(0o007)
+
+  output = run(folder, options.command) catch e {
+    return match e {
+      Refusal(refusal) => complain(refused, commands.explain(refusal))
+      store.Problem(problem) => report_problem(problem)
+      io.Error(error) => complain(file_trouble, error.unquoted())
+    }
+  }
+
+  io.write_stdout(output) catch e {
+    return complain(file_trouble, "the command was done, but its output was lost: {e}")
+  }
+
+  0
+}

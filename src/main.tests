@@ -1,0 +1,64 @@
+// These tests run the real main on a simulated machine.
+import server/scenarios { CommandResult, read_file, run_command, write_file }
+
+fn on_empty_machine(scene: fn()) {
+  scenarios.run(main, autostart: false, settings: ["RIDES_DIR=village"], scene)
+}
+
+fn with_scheme(scene: fn()) {
+  on_empty_machine(() => {
+    _ = output_of("init")
+    scene()
+  })
+}
+
+// Runs a command that has to succeed.
+fn output_of(arguments: Str) -> Text {
+  ran = run_command(arguments)
+  expect (ran.exit_code, ran.stderr) == (0, "")
+  ran.stdout
+}
+
+fn expect_refusal(arguments: Str, message: Str) {
+  expect run_command(arguments) == CommandResult { exit_code: 1, stderr: "rides: {message}\n" }
+}
+
+fn expect_bad_usage(arguments: Str, words: Str) {
+  ran = run_command(arguments)
+  expect ran.exit_code == 2 and ran.stderr.contains(words)
+}
+
+test "a scheme is set up once, and on purpose" with scenarios {
+  on_empty_machine(() => {
+    expect_bad_usage("drivers", "that folder has no scheme")
+    expect_bad_usage("init --answer-time 0s", "1s or more")
+    expect output_of("init") == "The scheme is set up.\n"
+    expect_refusal("init", "that folder already has a scheme")
+    expect_bad_usage("--dir elsewhere drivers", "that folder has no scheme")
+  })
+}
+
+test "drivers are kept, and listed by name" with scenarios {
+  with_scheme(() => {
+    _ = output_of("add-driver bob --phone 02 --seats 1 --wheelchairs 1")
+    _ = output_of("add-driver ann --phone 01 --seats 3")
+    expect_refusal("add-driver ann --phone 03 --seats 1", "there is already a driver called ann")
+    expect_bad_usage("add-driver ../x --phone 03 --seats 1", "lower-case letters")
+    expect_bad_usage("add-driver cat --phone '0\n3' --seats 1", "one line of text")
+    expect output_of("drivers") == """
+      Driver  Phone  Room
+      ann     01     3 seats
+      bob     02     1 seat, 1 wheelchair
+
+      """
+  })
+}
+
+test "a damaged state is reported and left alone" with scenarios {
+  with_scheme(() => {
+    write_file("village/scheme.json", `{"answer_ti`)
+    ran = run_command("add-driver ann --phone 01 --seats 3")
+    expect ran.exit_code == 3 and ran.stderr.contains("scheme.json is damaged")
+    expect read_file("village/scheme.json") == `{"answer_ti`
+  })
+}

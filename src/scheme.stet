@@ -1,0 +1,27 @@
+// The scheme's whole state, and every way in which it can change. Nothing here uses a port.
+import json { Json }
+import time
+import ./drivers { Driver, Line, Name, Room }
+
+pub type AnswerTime = Duration where it >= 1s, "has to be 1s or more"
+
+pub type Scheme {
+  pub readonly answer_time: time.Seconds,
+  pub readonly drivers: Map<Name, Driver> = Map(),
+}
+
+pub Scheme is Json { is_saved = true }
+
+// Why a change wasn't made.
+pub type Refusal = unknown_driver(Name) | name_taken(Name)
+
+pub fn Scheme.new(answer_time: AnswerTime) -> Scheme { Scheme { answer_time } }
+
+pub fn Scheme.driver(self, name: Name) -> read Driver {
+  @drivers.get(name) else fail Refusal.unknown_driver(name)
+}
+
+pub fn Scheme.add_driver(edit self, name: Name, phone: Line, vehicle: Room) {
+  if @drivers.has(name) { fail Refusal.name_taken(name) }
+  @drivers[name] = Driver { phone, vehicle }
+}
