@@ -1,13 +1,19 @@
 // The command line, and what each command does to the scheme and prints.
 import cli
+import time { Date }
 import ./drivers { Line, Name, Room }
 import ./reports
 import ./scheme { AnswerTime, Refusal, Scheme }
+import ./spans { Span }
+import ./uk_time { ClockRange, days_after, span_text }
 
 pub type Command =
-  | init(Setup)                        // set up a scheme in the folder
-  | add_driver(name: Name, NewDriver)  // enter a driver
-  | drivers                            // list the drivers
+  | init(Setup)                                              // set up a scheme in the folder
+  | add_driver(name: Name, NewDriver)                        // enter a driver
+  | free(name: Name, date: Date, hours: ClockRange, Repeat)  // add to a driver's free hours
+  | busy(name: Name, date: Date, hours: ClockRange, Repeat)  // take some free hours back
+  | driver(name: Name)                                       // show one driver
+  | drivers                                                  // list the drivers
 
 pub data Setup {
   answer_time: AnswerTime = 4h,  // how long a driver has to answer an offer
@@ -19,18 +25,56 @@ pub data NewDriver {
   wheelchairs: u8 = 0,  // passengers who can stay in their wheelchairs, on top of the seats
 }
 
+pub data Repeat {
+  days: DayCount = 1,    // the same hours on N days in a row
+  weeks: WeekCount = 1,  // and all of that for N weeks
+}
+
+pub type DayCount = Int where 1 <= it <= 366
+pub type WeekCount = Int where 1 <= it <= 53
+
 pub Command is cli.Cli
+pub Repeat is cli.Cli
 pub Setup is cli.Cli
 pub NewDriver is cli.Cli
 
-pub fn run(command: Command, edit scheme: Scheme, _now: Moment) -> Text {
+pub fn run(command: Command, edit scheme: Scheme, now: Moment) -> Text {
   match command {
     :init(_) => panic("init has no scheme to run on, so main handles it")
     :add_driver(name, new) => {
       scheme.add_driver(name, new.phone, Room { seats: new.seats, wheelchairs: new.wheelchairs })
       "Added {name}.\n"
     }
+    :free(name, date, hours, repeat) => {
+      spans = repeat.spans(date, hours)
+      scheme.mark_free(name, spans)
+      "{name} is free {repeats_text(spans)}.\n"
+    }
+    :busy(name, date, hours, repeat) => {
+      spans = repeat.spans(date, hours)
+      scheme.mark_busy(name, spans)
+      "{name} is busy {repeats_text(spans)}.\n"
+    }
+    :driver(name) => reports.driver_page(scheme, name, now)
     :drivers => reports.driver_list(scheme)
+  }
+}
+
+fn Repeat.spans(self, first: Date, hours: ClockRange) -> List<Span> {
+  var offsets = Set<Int>()
+  for week in 0..@weeks {
+    for day in 0..@days { offsets.add(7 * week + day) }
+  }
+
+  offsets.keys().map(offset => hours.on(days_after(first, offset)))
+}
+
+fn repeats_text(spans: [Span]) -> Text {
+  first = span_text(spans[0])
+  if spans.size == 1 {
+    first
+  } else {
+    "{first}, and on {(spans.size - 1).with_noun("more day", "more days")}"
   }
 }
 

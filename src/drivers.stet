@@ -1,5 +1,6 @@
 // The volunteers, and what their vehicles can carry.
 import json { Json }
+import ./spans { Hours }
 
 // A driver's short name is also the name of their outbox, so it has to suit a folder.
 pub type Name = Text
@@ -33,7 +34,7 @@ pub Room is Shown {
   }
 }
 
-pub data Driver { phone: Line, vehicle: Room }
+pub data Driver { phone: Line, vehicle: Room, free: Hours = Hours.none_yet() }
 
 pub Room is Json
 pub Driver is Json

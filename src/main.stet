@@ -7,6 +7,7 @@ import unix { ProcessControl }
 import ./commands { Command }
 import ./scheme { Refusal, Scheme }
 import ./store
+import ./uk_time { BadTime }
 
 // Offers each village ride to one volunteer driver after another.
 data Options {
@@ -56,6 +57,7 @@ fn main() -> u8 {
   output = run(folder, options.command) catch e {
     return match e {
       Refusal(refusal) => complain(refused, commands.explain(refusal))
+      BadTime(bad) => complain(bad_usage, bad.text())
       store.Problem(problem) => report_problem(problem)
       io.Error(error) => complain(file_trouble, error.unquoted())
     }

@@ -1,12 +1,15 @@
 // These tests run the real main on a simulated machine.
-import server/scenarios { CommandResult, read_file, run_command, write_file }
+import time
+import server/scenarios { CommandResult, move_clock, read_file, run_command, write_file }
 
 fn on_empty_machine(scene: fn()) {
   scenarios.run(main, autostart: false, settings: ["RIDES_DIR=village"], scene)
 }
 
+// The scene begins at 08:00 on Wednesday 2027-01-06.
 fn with_scheme(scene: fn()) {
   on_empty_machine(() => {
+    move_clock((time.parse("2027-01-06T08:00:00Z") else panic("it's a valid time")) - Clock.now())
     _ = output_of("init")
     scene()
   })
@@ -60,5 +63,26 @@ test "a damaged state is reported and left alone" with scenarios {
     ran = run_command("add-driver ann --phone 01 --seats 3")
     expect ran.exit_code == 3 and ran.stderr.contains("scheme.json is damaged")
     expect read_file("village/scheme.json") == `{"answer_ti`
+  })
+}
+
+test "free hours repeat, join up and can be taken back" with scenarios {
+  with_scheme(() => {
+    _ = output_of("add-driver ann --phone 01 --seats 3")
+    expect output_of("free ann 2027-01-05 09:00-12:00 --days 2 --weeks 2")
+      == "ann is free Tue 2027-01-05 09:00-12:00, and on 3 more days.\n"
+    _ = output_of("free ann 2027-01-06 12:00-14:00")
+    _ = output_of("busy ann 2027-01-12 10:00-11:00")
+    expect output_of("driver ann") == """
+      ann, 01, 3 seats
+      Free Wed 2027-01-06 09:00-14:00
+      Free Tue 2027-01-12 09:00-10:00
+      Free Tue 2027-01-12 11:00-12:00
+      Free Wed 2027-01-13 09:00-12:00
+
+      """
+    expect_refusal("free bob 2027-01-06 09:00-12:00", "there is no driver called bob")
+    expect_bad_usage("free ann 2027-01-06 12:00-09:00", "hours such as 09:00-12:30")
+    expect_bad_usage("free ann 2027-03-28 01:30-09:00", "the clocks change on 2027-03-28")
   })
 }

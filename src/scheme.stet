@@ -2,6 +2,7 @@
 import json { Json }
 import time
 import ./drivers { Driver, Line, Name, Room }
+import ./spans { Span }
 
 pub type AnswerTime = Duration where it >= 1s, "has to be 1s or more"
 
@@ -24,4 +25,16 @@ pub fn Scheme.driver(self, name: Name) -> read Driver {
 pub fn Scheme.add_driver(edit self, name: Name, phone: Line, vehicle: Room) {
   if @drivers.has(name) { fail Refusal.name_taken(name) }
   @drivers[name] = Driver { phone, vehicle }
+}
+
+pub fn Scheme.mark_free(edit self, name: Name, spans: [Span]) {
+  var driver = copy @driver(name)
+  for span in spans { driver.free.add(span) }
+  @drivers[name] = driver
+}
+
+pub fn Scheme.mark_busy(edit self, name: Name, spans: [Span]) {
+  var driver = copy @driver(name)
+  for span in spans { driver.free.remove(span) }
+  @drivers[name] = driver
 }
