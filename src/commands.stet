@@ -1,19 +1,21 @@
 // The command line, and what each command does to the scheme and prints.
 import cli
 import time { Date }
-import ./drivers { Line, Name, Room }
+import ./drivers { Line, Miles, Name, Room }
 import ./reports
 import ./scheme { AnswerTime, Refusal, Scheme }
 import ./spans { Span }
-import ./uk_time { ClockRange, days_after, span_text }
+import ./uk_time { ClockRange, date_of, days_after, span_text }
 
 pub type Command =
-  | init(Setup)                                              // set up a scheme in the folder
-  | add_driver(name: Name, NewDriver)                        // enter a driver
+  | init(Setup)  // set up a scheme in the folder
+  | add_driver(name: Name, NewDriver)  // enter a driver
+  | change_driver(name: Name, DriverChange)  // change a driver's phone or vehicle
+  | miles(name: Name, date: Date, miles: Miles)  // set the miles that a driver drove on a day
   | free(name: Name, date: Date, hours: ClockRange, Repeat)  // add to a driver's free hours
   | busy(name: Name, date: Date, hours: ClockRange, Repeat)  // take some free hours back
-  | driver(name: Name)                                       // show one driver
-  | drivers                                                  // list the drivers
+  | driver(name: Name)  // show one driver
+  | drivers  // list the drivers
 
 pub data Setup {
   answer_time: AnswerTime = 4h,  // how long a driver has to answer an offer
@@ -25,6 +27,8 @@ pub data NewDriver {
   wheelchairs: u8 = 0,  // passengers who can stay in their wheelchairs, on top of the seats
 }
 
+pub data DriverChange { phone: Line?, seats: u8?, wheelchairs: u8? }
+
 pub data Repeat {
   days: DayCount = 1,    // the same hours on N days in a row
   weeks: WeekCount = 1,  // and all of that for N weeks
@@ -34,6 +38,7 @@ pub type DayCount = Int where 1 <= it <= 366
 pub type WeekCount = Int where 1 <= it <= 53
 
 pub Command is cli.Cli
+pub DriverChange is cli.Cli
 pub Repeat is cli.Cli
 pub Setup is cli.Cli
 pub NewDriver is cli.Cli
@@ -44,6 +49,22 @@ pub fn run(command: Command, edit scheme: Scheme, now: Moment) -> Text {
     :add_driver(name, new) => {
       scheme.add_driver(name, new.phone, Room { seats: new.seats, wheelchairs: new.wheelchairs })
       "Added {name}.\n"
+    }
+    :change_driver(name, change) => {
+      driver = copy scheme.driver(name)
+      phone = change.phone else driver.phone
+      vehicle = Room {
+        seats: change.seats else driver.vehicle.seats,
+        wheelchairs: change.wheelchairs else driver.vehicle.wheelchairs,
+      }
+
+      scheme.change_driver(name, phone, vehicle)
+      "{name} is on {phone}, and has room for {vehicle}.\n"
+    }
+    :miles(name, date, miles) => {
+      today = date_of(now)
+      scheme.set_miles(name, date, miles, today)
+      "{name}'s recent mileage is {scheme.driver(name).recent_miles(today)}.\n"
     }
     :free(name, date, hours, repeat) => {
       spans = repeat.spans(date, hours)
@@ -56,7 +77,7 @@ pub fn run(command: Command, edit scheme: Scheme, now: Moment) -> Text {
       "{name} is busy {repeats_text(spans)}.\n"
     }
     :driver(name) => reports.driver_page(scheme, name, now)
-    :drivers => reports.driver_list(scheme)
+    :drivers => reports.driver_list(scheme, now)
   }
 }
 
@@ -82,5 +103,6 @@ pub fn explain(refusal: Refusal) -> Text {
   match refusal {
     :unknown_driver(name) => "there is no driver called {name}"
     :name_taken(name) => "there is already a driver called {name}"
+    :miles_in_future => "miles can't be entered for a day that hasn't come"
   }
 }

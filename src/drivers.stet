@@ -1,5 +1,6 @@
 // The volunteers, and what their vehicles can carry.
 import json { Json }
+import time { Date }
 import ./spans { Hours }
 
 // A driver's short name is also the name of their outbox, so it has to suit a folder.
@@ -34,7 +35,25 @@ pub Room is Shown {
   }
 }
 
-pub data Driver { phone: Line, vehicle: Room, free: Hours = Hours.none_yet() }
+pub type Miles = u16
+
+pub data Driver {
+  phone: Line,
+  vehicle: Room,
+  free: Hours = Hours.none_yet(),
+  miles_by_day: Map<Date, Miles> = Map(),
+}
 
 pub Room is Json
 pub Driver is Json
+
+pub fn is_recent(date: Date, today: Date) -> Bool { 0 <= time.days_between(date, today) < 28 }
+
+pub fn Driver.recent_miles(self, today: Date) -> Int {
+  var total = 0
+  for date, miles in @miles_by_day {
+    if is_recent(date, today) { total += miles }
+  }
+
+  total
+}

@@ -49,9 +49,9 @@ test "drivers are kept, and listed by name" with scenarios {
     expect_bad_usage("add-driver ../x --phone 03 --seats 1", "lower-case letters")
     expect_bad_usage("add-driver cat --phone '0\n3' --seats 1", "one line of text")
     expect output_of("drivers") == """
-      Driver  Phone  Room
-      ann     01     3 seats
-      bob     02     1 seat, 1 wheelchair
+      Driver  Phone  Room                  Recent miles
+      ann     01     3 seats               0
+      bob     02     1 seat, 1 wheelchair  0
 
       """
   })
@@ -84,5 +84,23 @@ test "free hours repeat, join up and can be taken back" with scenarios {
     expect_refusal("free bob 2027-01-06 09:00-12:00", "there is no driver called bob")
     expect_bad_usage("free ann 2027-01-06 12:00-09:00", "hours such as 09:00-12:30")
     expect_bad_usage("free ann 2027-03-28 01:30-09:00", "the clocks change on 2027-03-28")
+  })
+}
+
+test "a driver's mileage and vehicle can be corrected" with scenarios {
+  with_scheme(() => {
+    _ = output_of("add-driver ann --phone 01 --seats 3")
+    _ = output_of("miles ann 2027-01-06 120")
+    _ = output_of("miles ann 2026-12-01 500")
+    expect output_of("miles ann 2027-01-02 7") == "ann's recent mileage is 127.\n"
+    expect output_of("miles ann 2027-01-06 12") == "ann's recent mileage is 19.\n"
+    expect_refusal("miles ann 2027-01-07 1", "miles can't be entered for a day that hasn't come")
+    _ = output_of("change-driver ann --wheelchairs 1")
+    expect output_of("driver ann") == """
+      ann, 01, 3 seats, 1 wheelchair
+      Drove 7 miles on 2027-01-02
+      Drove 12 miles on 2027-01-06
+
+      """
   })
 }
