@@ -3,6 +3,7 @@ import cli
 import time { Date }
 import ./drivers { Line, Miles, Name, Room }
 import ./reports
+import ./rides { Request }
 import ./scheme { AnswerTime, Refusal, Scheme }
 import ./spans { Span }
 import ./uk_time { ClockRange, date_of, days_after, span_text }
@@ -14,6 +15,8 @@ pub type Command =
   | miles(name: Name, date: Date, miles: Miles)  // set the miles that a driver drove on a day
   | free(name: Name, date: Date, hours: ClockRange, Repeat)  // add to a driver's free hours
   | busy(name: Name, date: Date, hours: ClockRange, Repeat)  // take some free hours back
+  | request(date: Date, hours: ClockRange, NewRide)  // enter a ride
+  | sheet(date: Date?)  // print the day sheet, for today by default
   | driver(name: Name)  // show one driver
   | drivers  // list the drivers
 
@@ -29,6 +32,15 @@ pub data NewDriver {
 
 pub data DriverChange { phone: Line?, seats: u8?, wheelchairs: u8? }
 
+pub data NewRide {
+  passenger: Line,
+  phone: Line,
+  from: Line,
+  to: Line,
+  seats: u8?,           // seats needed (by default 1, or none if there's a wheelchair)
+  wheelchairs: u8 = 0,  // passengers who stay in their wheelchairs
+}
+
 pub data Repeat {
   days: DayCount = 1,    // the same hours on N days in a row
   weeks: WeekCount = 1,  // and all of that for N weeks
@@ -39,6 +51,11 @@ pub type WeekCount = Int where 1 <= it <= 53
 
 pub Command is cli.Cli
 pub DriverChange is cli.Cli
+
+pub NewRide is cli.Cli {
+  passenger as "--passenger NAME", from as "--from PLACE", to as "--to PLACE"
+}
+
 pub Repeat is cli.Cli
 pub Setup is cli.Cli
 pub NewDriver is cli.Cli
@@ -76,9 +93,21 @@ pub fn run(command: Command, edit scheme: Scheme, now: Moment) -> Text {
       scheme.mark_busy(name, spans)
       "{name} is busy {repeats_text(spans)}.\n"
     }
+    :request(date, hours, new) => {
+      request = new.request(hours.on(date))
+      index = scheme.add_ride(request, now)
+      "Ride {index + 1} is {span_text(request.hours)}.\n"
+    }
+    :sheet(date) => reports.day_sheet(scheme, date else date_of(now))
     :driver(name) => reports.driver_page(scheme, name, now)
     :drivers => reports.driver_list(scheme, now)
   }
+}
+
+fn NewRide.request(self, hours: Span) -> Request {
+  usual_seats: u8 = if @wheelchairs == 0 { 1 } else { 0 }
+  needs = Room { seats: @seats else usual_seats, wheelchairs: @wheelchairs }
+  Request { passenger: @passenger, phone: @phone, from: @from, to: @to, hours, needs }
 }
 
 fn Repeat.spans(self, first: Date, hours: ClockRange) -> List<Span> {
@@ -104,5 +133,7 @@ pub fn explain(refusal: Refusal) -> Text {
     :unknown_driver(name) => "there is no driver called {name}"
     :name_taken(name) => "there is already a driver called {name}"
     :miles_in_future => "miles can't be entered for a day that hasn't come"
+    :in_the_past => "that time has already passed"
+    :already_entered(index) => "that journey is already entered, as ride {index + 1}"
   }
 }

@@ -104,3 +104,37 @@ test "a driver's mileage and vehicle can be corrected" with scenarios {
       """
   })
 }
+
+fn request(passenger: Str, date_and_hours: Str, options: Str = "") -> Text {
+  "request {date_and_hours} --passenger {passenger} --phone 07 --from Zennor --to Truro {options}"
+}
+
+test "the day sheet has that day's rides, in order of pickup" with scenarios {
+  with_scheme(() => {
+    expect output_of("sheet") == "There are no rides on Wednesday 2027-01-06.\n"
+    _ = output_of(request("Jago", "2027-01-08 14:00-15:00"))
+    _ = output_of(request("Kerra", "2027-01-08 09:00-11:00", "--wheelchairs 1"))
+    _ = output_of(request("Lowen", "2027-01-09 00:00-01:00"))
+    _ = output_of(request("Mabyn", "2027-01-07 23:00-01:00+1", "--seats 2"))
+    expect output_of("sheet 2027-01-08") == """
+      Day sheet for Friday 2027-01-08
+      Ride  Time                          Passenger   Journey          Needs         Driver
+      4     Thu 2027-01-07 23:00-01:00+1  Mabyn (07)  Zennor to Truro  2 seats       NO DRIVER
+      2     09:00-11:00                   Kerra (07)  Zennor to Truro  1 wheelchair  NO DRIVER
+      1     14:00-15:00                   Jago (07)   Zennor to Truro  1 seat        NO DRIVER
+
+      """
+    expect output_of("sheet 9999-12-31") == "There are no rides on Friday 9999-12-31.\n"
+  })
+}
+
+test "a ride can't be entered twice, or in the past" with scenarios {
+  with_scheme(() => {
+    _ = output_of(request("Jago", "2027-01-08 14:00-15:00"))
+    expect_refusal(
+      request("JAGO", "2027-01-08 14:15-15:30"),
+      "that journey is already entered, as ride 1",
+    )
+    expect_refusal(request("Jago", "2026-01-08 14:00-15:00"), "that time has already passed")
+  })
+}

@@ -1,8 +1,10 @@
 // The lists that coordinators read.
+import time { Date }
 import unicode
 import ./drivers { Name, is_recent }
+import ./rides { Ride }
 import ./scheme { Scheme }
-import ./uk_time { date_of, span_text }
+import ./uk_time { clock_range_text, date_of, date_text, span_text, whole_day }
 
 pub fn driver_list(scheme: Scheme, now: Moment) -> Text {
   if scheme.drivers.is_empty() { return "There are no drivers yet.\n" }
@@ -29,4 +31,47 @@ pub fn driver_page(scheme: Scheme, name: Name, now: Moment) -> Text {
   }
 
   page
+}
+
+// Returns the indexes of the wanted rides, earliest pickup first.
+fn in_time_order(scheme: Scheme, is_wanted: fn(Ride) -> Bool) -> List<Size> {
+  var indexes = List<Size>()
+  for index, ride in scheme.rides {
+    if is_wanted(ride) { indexes.push(index) }
+  }
+
+  indexes.sorted_by(index => scheme.rides[index].request.hours.start)
+}
+
+pub fn status_text(ride: Ride) -> Text {
+  match ride.status {
+    :waiting => "NO DRIVER"
+  }
+}
+
+// A ride that runs past midnight is on both days' sheets.
+pub fn day_sheet(scheme: Scheme, date: Date) -> Text {
+  day = whole_day(date)
+  indexes = in_time_order(scheme, ride => ride.request.hours.overlaps(day))
+  if indexes.is_empty() { return "There are no rides on {date_text(date)}.\n" }
+
+  var rows: List<List<Text>> = [["Ride", "Time", "Passenger", "Journey", "Needs", "Driver"]]
+  for index in indexes {
+    ride = scheme.rides[index]
+    request = ride.request
+    rows.push([
+      "{index + 1}",
+      if request.hours.start < day.start {
+        span_text(request.hours)
+      } else {
+        clock_range_text(request.hours)
+      },
+      "{request.passenger} ({request.phone})",
+      "{request.from} to {request.to}",
+      "{request.needs}",
+      status_text(ride),
+    ])
+  }
+
+  "Day sheet for {date_text(date)}\n{unicode.format_table(rows, [])}"
 }

@@ -80,3 +80,10 @@ pub fn clock_range_text(span: Span) -> Text {
 pub fn span_text(span: Span) -> Text {
   "{uk.format("%a %Y-%m-%d", span.start)} {clock_range_text(span)}"
 }
+
+pub fn date_text(date: Date) -> Text { zone.format("%A %Y-%m-%d", date.start_of_day()) }
+
+pub fn whole_day(date: Date) -> Span {
+  start = uk.start_of_day(date)
+  Span { start, end: date.plus_days(1).map(next => uk.start_of_day(next)) else (start + 24h) }
+}
