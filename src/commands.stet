@@ -16,6 +16,7 @@ pub type Command =
   | free(name: Name, date: Date, hours: ClockRange, Repeat)  // add to a driver's free hours
   | busy(name: Name, date: Date, hours: ClockRange, Repeat)  // take some free hours back
   | request(date: Date, hours: ClockRange, NewRide)  // enter a ride
+  | expire  // move overdue offers on, as every command does first
   | sheet(date: Date?)  // print the day sheet, for today by default
   | driver(name: Name)  // show one driver
   | drivers  // list the drivers
@@ -96,8 +97,10 @@ pub fn run(command: Command, edit scheme: Scheme, now: Moment) -> Text {
     :request(date, hours, new) => {
       request = new.request(hours.on(date))
       index = scheme.add_ride(request, now)
-      "Ride {index + 1} is {span_text(request.hours)}.\n"
+      scheme.catch_up(now)
+      reports.ride_line(scheme, index)
     }
+    :expire => ""
     :sheet(date) => reports.day_sheet(scheme, date else date_of(now))
     :driver(name) => reports.driver_page(scheme, name, now)
     :drivers => reports.driver_list(scheme, now)

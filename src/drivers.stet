@@ -57,3 +57,7 @@ pub fn Driver.recent_miles(self, today: Date) -> Int {
 
   total
 }
+
+pub fn Driver.has_room_for(self, needs: Room) -> Bool {
+  needs.seats <= @vehicle.seats and needs.wheelchairs <= @vehicle.wheelchairs
+}

@@ -138,3 +138,26 @@ test "a ride can't be entered twice, or in the past" with scenarios {
     expect_refusal(request("Jago", "2026-01-08 14:00-15:00"), "that time has already passed")
   })
 }
+
+// Ride 1 is on offer to ann until 12:00, and bob is next in line.
+fn with_open_offer(scene: fn()) {
+  with_scheme(() => {
+    _ = output_of("add-driver ann --phone 01 --seats 3")
+    _ = output_of("add-driver bob --phone 02 --seats 3")
+    _ = output_of("free ann 2027-01-08 09:00-17:00")
+    _ = output_of("free bob 2027-01-08 09:00-17:00")
+    expect output_of(request("Jago", "2027-01-08 14:00-15:00"))
+      == "Ride 1, Fri 2027-01-08 14:00-15:00: offered to ann until Wed 2027-01-06 12:00\n"
+    scene()
+  })
+}
+
+test "any command moves an overdue offer on, even one that is refused" with scenarios {
+  command = each("expire", "drivers", "sheet", "driver nobody")
+  with_open_offer(() => {
+    move_clock(5h)
+    _ = run_command(command)
+    move_clock(1h)
+    expect output_of("sheet 2027-01-08").contains("offered to bob until Wed 2027-01-06 17:00")
+  })
+}

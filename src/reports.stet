@@ -4,7 +4,7 @@ import unicode
 import ./drivers { Name, is_recent }
 import ./rides { Ride }
 import ./scheme { Scheme }
-import ./uk_time { clock_range_text, date_of, date_text, span_text, whole_day }
+import ./uk_time { clock_range_text, date_of, date_text, moment_text, span_text, whole_day }
 
 pub fn driver_list(scheme: Scheme, now: Moment) -> Text {
   if scheme.drivers.is_empty() { return "There are no drivers yet.\n" }
@@ -33,26 +33,17 @@ pub fn driver_page(scheme: Scheme, name: Name, now: Moment) -> Text {
   page
 }
 
-// Returns the indexes of the wanted rides, earliest pickup first.
-fn in_time_order(scheme: Scheme, is_wanted: fn(Ride) -> Bool) -> List<Size> {
-  var indexes = List<Size>()
-  for index, ride in scheme.rides {
-    if is_wanted(ride) { indexes.push(index) }
-  }
-
-  indexes.sorted_by(index => scheme.rides[index].request.hours.start)
-}
-
 pub fn status_text(ride: Ride) -> Text {
   match ride.status {
     :waiting => "NO DRIVER"
+    :offered(name, deadline) => "offered to {name} until {moment_text(deadline)}"
   }
 }
 
 // A ride that runs past midnight is on both days' sheets.
 pub fn day_sheet(scheme: Scheme, date: Date) -> Text {
   day = whole_day(date)
-  indexes = in_time_order(scheme, ride => ride.request.hours.overlaps(day))
+  indexes = scheme.in_time_order(ride => ride.request.hours.overlaps(day))
   if indexes.is_empty() { return "There are no rides on {date_text(date)}.\n" }
 
   var rows: List<List<Text>> = [["Ride", "Time", "Passenger", "Journey", "Needs", "Driver"]]
@@ -74,4 +65,9 @@ pub fn day_sheet(scheme: Scheme, date: Date) -> Text {
   }
 
   "Day sheet for {date_text(date)}\n{unicode.format_table(rows, [])}"
+}
+
+pub fn ride_line(scheme: Scheme, index: Size) -> Text {
+  ride = scheme.rides[index]
+  "Ride {index + 1}, {span_text(ride.request.hours)}: {status_text(ride)}\n"
 }

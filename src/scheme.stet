@@ -4,6 +4,7 @@ import time { Date }
 import ./drivers { Driver, Line, Miles, Name, Room }
 import ./rides { Request, Ride }
 import ./spans { Span }
+import ./uk_time { date_of }
 
 pub type AnswerTime = Duration where it >= 1s, "has to be 1s or more"
 
@@ -36,7 +37,7 @@ pub fn Scheme.add_driver(edit self, name: Name, phone: Line, vehicle: Room) {
 }
 
 pub fn Scheme.change_driver(edit self, name: Name, phone: Line, vehicle: Room) {
-  @drivers[name] = Driver { ..@driver(name), phone, vehicle }
+  @replace_driver(name, Driver { ..@driver(name), phone, vehicle })
 }
 
 // Replaces any figure for that day, so a mistake can be corrected, and a repeat does no harm.
@@ -44,18 +45,29 @@ pub fn Scheme.set_miles(edit self, name: Name, date: Date, miles: Miles, today: 
   var driver = copy @driver(name)
   if date.is_after(today) { fail Refusal.miles_in_future }
   driver.miles_by_day[date] = miles
-  @drivers[name] = driver
+  @replace_driver(name, driver)
 }
 
 pub fn Scheme.mark_free(edit self, name: Name, spans: [Span]) {
   var driver = copy @driver(name)
   for span in spans { driver.free.add(span) }
-  @drivers[name] = driver
+  @replace_driver(name, driver)
 }
 
 pub fn Scheme.mark_busy(edit self, name: Name, spans: [Span]) {
   var driver = copy @driver(name)
   for span in spans { driver.free.remove(span) }
+  @replace_driver(name, driver)
+}
+
+// Withdraws any offer that no longer suits the driver.
+fn Scheme.replace_driver(edit self, name: Name, driver: Driver) {
+  for index in 0..@rides.size {
+    request = @rides[index].request
+    still_suits = driver.has_room_for(request.needs) and driver.free.covers(request.hours)
+    if @rides[index].holder() == name and not still_suits { @rides[index].status = :waiting }
+  }
+
   @drivers[name] = driver
 }
 
@@ -68,4 +80,62 @@ pub fn Scheme.add_ride(edit self, request: Request, now: Moment) -> Size {
 
   @rides.push(Ride { request })
   @rides.size - 1
+}
+
+// Returns the indexes of the wanted rides, earliest pickup first.
+pub fn Scheme.in_time_order(self, is_wanted: fn(Ride) -> Bool) -> List<Size> {
+  var indexes = List<Size>()
+  for index, ride in @rides {
+    if is_wanted(ride) { indexes.push(index) }
+  }
+
+  indexes.sorted_by(index => @rides[index].request.hours.start)
+}
+
+fn Scheme.is_committed(self, name: Name, hours: Span) -> Bool {
+  @rides.any(ride => ride.request.hours.overlaps(hours) and ride.holder() == name)
+}
+
+fn Scheme.suits(self, name: Name, driver: Driver, ride: Ride) -> Bool {
+  driver.has_room_for(ride.request.needs)
+    and not ride.passes.has(name)
+    and driver.free.covers(ride.request.hours)
+    and not @is_committed(name, ride.request.hours)
+}
+
+// Returns the suitable driver with the least recent mileage. A tie goes to the first by name.
+fn Scheme.next_to_ask(self, ride: Ride, today: Date) -> Name? {
+  var best: (Int, Name)? = none
+  for name, driver in @drivers {
+    if not @suits(name, driver, ride) { continue }
+    rank = (driver.recent_miles(today), name)
+    if best is some(leader) and leader <= rank { continue }
+    best = rank
+  }
+
+  (try best).1
+}
+
+// The deadline runs from now, and not from when the last offer ran out. So however long the
+// computer was idle, nobody's turn passes without their being asked.
+fn Scheme.offer(edit self, index: Size, now: Moment) {
+  ride = @rides[index]
+  pickup = ride.request.hours.start
+  if ride.status is not :waiting or pickup <= now { return }
+  name = @next_to_ask(ride, date_of(now)) else return
+  @rides[index].status = :offered(name, min(now + @answer_time, pickup))
+}
+
+fn Scheme.close_if_overdue(edit self, index: Size, now: Moment) {
+  if @rides[index].status is :offered(name, deadline) and deadline <= now {
+    @rides[index].passes[name] = :no_answer
+    @rides[index].status = :waiting
+  }
+}
+
+// Does all that has fallen due. Overdue offers are closed first, as that frees their drivers. Then
+// the most urgent ride has the first pick.
+pub fn Scheme.catch_up(edit self, now: Moment) {
+  for index in 0..@rides.size { @close_if_overdue(index, now) }
+  for index in @in_time_order(ride => ride.status is :waiting) { @offer(index, now) }
 }

@@ -30,11 +30,23 @@ pub fn take_turn<E>(path: Path, command: fn(edit Scheme, Moment) -> Text fails E
 
   // The clock is read under the lock, so time spent waiting for it counts toward deadlines.
   now = Clock.now()
-  saved = load(folder)
+  var saved = load(folder)
   var scheme = copy saved
+
+  // Overdue business is saved by itself, so it stays done even if the command is refused.
+  scheme.catch_up(now)
+  commit(folder, scheme, edit saved)
+
   output = command(edit scheme, now)
-  if scheme != saved { save(folder, scheme) }
+  scheme.catch_up(now)  // The command may have made new offers possible.
+  commit(folder, scheme, edit saved)
   output
+}
+
+fn commit(folder: io.Folder, scheme: Scheme, edit saved: Scheme) {
+  if scheme == saved { return }
+  save(folder, scheme)
+  saved = scheme
 }
 
 fn load(folder: io.Folder) -> Scheme {

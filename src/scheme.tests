@@ -1,0 +1,68 @@
+import ./examples { at, between, car, one_seat, one_wheelchair, request_for, scheme_of, van }
+
+fn Scheme.enter(edit self, hours: Span, needs: Room = one_seat) {
+  _ = @add_ride(request_for("passenger {@rides.size}", hours, needs), at(0))
+  @catch_up(at(0))
+}
+
+test "a ride goes to each driver in order of mileage, and then of name" {
+  var scheme = scheme_of([("cat", car, 20), ("ann", car, 30), ("bob", car, 20)])
+  scheme.enter(between(50, 52))
+  expect scheme.rides[0].status == :offered("bob", at(4))
+  scheme.catch_up(at(4) - 1us)
+  expect scheme.rides[0].status == :offered("bob", at(4))
+  scheme.catch_up(at(4))
+  expect scheme.rides[0].status == :offered("cat", at(8))
+  scheme.catch_up(at(8))
+  expect scheme.rides[0].status == :offered("ann", at(12))
+  scheme.catch_up(at(12))
+  expect scheme.rides[0].status == :waiting
+}
+
+test "after a long idle spell the next driver has a full turn, but not past the pickup" {
+  var scheme = scheme_of([("ann", car, 1), ("bob", car, 2), ("cat", car, 3), ("dan", car, 4)])
+  scheme.enter(between(50, 52))
+  scheme.catch_up(at(40))
+  expect scheme.rides[0].status == :offered("bob", at(44))
+  scheme.catch_up(at(49))
+  expect scheme.rides[0].status == :offered("cat", at(50))
+  scheme.catch_up(at(50))
+  expect scheme.rides[0].status == :waiting
+}
+
+test "a driver needs room, and free hours that cover the whole ride" {
+  var scheme = scheme_of([("ann", car, 1), ("bob", van, 2), ("cat", van, 3)])
+  scheme.mark_busy("bob", [between(51, 53)])
+  scheme.enter(between(50, 52), one_wheelchair)
+  scheme.enter(between(60, 62), Room { seats: 2, wheelchairs: 1 })
+  expect scheme.rides.map(ride => ride.status) == [:offered("cat", at(4)), :waiting]
+}
+
+test "an open offer holds the driver's time until it runs out" {
+  var scheme = scheme_of([("ann", car, 1)])
+  scheme.enter(between(50, 53))
+  scheme.enter(between(52, 53))
+  scheme.enter(between(51, 53))
+  scheme.enter(between(53, 54))
+  expect scheme.rides.map(ride => ride.holder()) == ["ann", none, none, "ann"]
+  scheme.catch_up(at(4))
+  expect scheme.rides.map(ride => ride.holder()) == [none, none, "ann", none]
+}
+
+test "an offer that no longer suits is withdrawn, and can be made again" {
+  var scheme = scheme_of([("ann", van, 1)])
+  scheme.enter(between(50, 52), one_wheelchair)
+  if each(true, false) {
+    scheme.change_driver("ann", "01", car)
+  } else {
+    scheme.mark_busy("ann", [between(51, 52)])
+  }
+
+  scheme.catch_up(at(1))
+  expect scheme.rides[0].status == :waiting
+
+  scheme.change_driver("ann", "01", van)
+  scheme.mark_free("ann", [between(51, 52)])
+  scheme.catch_up(at(2))
+  expect scheme.rides[0].status == :offered("ann", at(6))
+}
