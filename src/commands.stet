@@ -16,6 +16,8 @@ pub type Command =
   | free(name: Name, date: Date, hours: ClockRange, Repeat)  // add to a driver's free hours
   | busy(name: Name, date: Date, hours: ClockRange, Repeat)  // take some free hours back
   | request(date: Date, hours: ClockRange, NewRide)  // enter a ride
+  | accept(ride: RideNumber, name: Name)  // a driver accepts an offer
+  | decline(ride: RideNumber, name: Name)  // a driver refuses an offer, or gives a ride back
   | expire  // move overdue offers on, as every command does first
   | sheet(date: Date?)  // print the day sheet, for today by default
   | driver(name: Name)  // show one driver
@@ -47,6 +49,7 @@ pub data Repeat {
   weeks: WeekCount = 1,  // and all of that for N weeks
 }
 
+pub type RideNumber = Size where it >= 1
 pub type DayCount = Int where 1 <= it <= 366
 pub type WeekCount = Int where 1 <= it <= 53
 
@@ -95,16 +98,28 @@ pub fn run(command: Command, edit scheme: Scheme, now: Moment) -> Text {
       "{name} is busy {repeats_text(spans)}.\n"
     }
     :request(date, hours, new) => {
-      request = new.request(hours.on(date))
-      index = scheme.add_ride(request, now)
-      scheme.catch_up(now)
-      reports.ride_line(scheme, index)
+      index = scheme.add_ride(new.request(hours.on(date)), now)
+      outcome(edit scheme, index, now)
+    }
+    :accept(ride, name) => {
+      scheme.accept(ride - 1, name, now)
+      outcome(edit scheme, ride - 1, now)
+    }
+    :decline(ride, name) => {
+      scheme.decline(ride - 1, name)
+      outcome(edit scheme, ride - 1, now)
     }
     :expire => ""
     :sheet(date) => reports.day_sheet(scheme, date else date_of(now))
     :driver(name) => reports.driver_page(scheme, name, now)
     :drivers => reports.driver_list(scheme, now)
   }
+}
+
+// Says where a ride stands once the next driver, if one is needed, has been asked.
+fn outcome(edit scheme: Scheme, index: Size, now: Moment) -> Text {
+  scheme.catch_up(now)
+  reports.ride_line(scheme, index)
 }
 
 fn NewRide.request(self, hours: Span) -> Request {
@@ -138,5 +153,10 @@ pub fn explain(refusal: Refusal) -> Text {
     :miles_in_future => "miles can't be entered for a day that hasn't come"
     :in_the_past => "that time has already passed"
     :already_entered(index) => "that journey is already entered, as ride {index + 1}"
+    :unknown_ride(index) => "there is no ride {index + 1}"
+    :too_late(name, index) => "too late: the offer of ride {index + 1} to {name} has run out"
+    :not_offered(name, index) => "ride {index + 1} isn't on offer to {name}"
+    :is_booked(name, index) => "{name} is booked for ride {index + 1}, and has to decline it first"
+    :is_over(index) => "ride {index + 1} is over"
   }
 }

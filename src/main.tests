@@ -161,3 +161,25 @@ test "any command moves an overdue offer on, even one that is refused" with scen
     expect output_of("sheet 2027-01-08").contains("offered to bob until Wed 2027-01-06 17:00")
   })
 }
+
+test "a late answer doesn't disturb the next driver" with scenarios {
+  with_open_offer(() => {
+    move_clock(4h)
+    expect_refusal("accept 1 ann", "too late: the offer of ride 1 to ann has run out")
+    expect output_of("decline 1 ann").contains("offered to bob")
+    expect output_of("accept 1 bob") == "Ride 1, Fri 2027-01-08 14:00-15:00: booked with bob (02)\n"
+    expect_refusal("accept 1 ann", "ride 1 isn't on offer to ann")
+    expect_refusal("accept 2 ann", "there is no ride 2")
+    expect_bad_usage("accept 0 ann", "RIDE")
+  })
+}
+
+test "a ride that is refused or given back goes to the next driver at once" with scenarios {
+  accepts_first = each(false, true)
+  with_open_offer(() => {
+    if accepts_first { _ = output_of("accept 1 ann") }
+    expect_refusal("decline 1 bob", "ride 1 isn't on offer to bob")
+    expect output_of("decline 1 ann").contains("offered to bob until Wed 2027-01-06 12:00")
+    expect output_of("decline 1 bob").contains("NO DRIVER")
+  })
+}

@@ -33,10 +33,11 @@ pub fn driver_page(scheme: Scheme, name: Name, now: Moment) -> Text {
   page
 }
 
-pub fn status_text(ride: Ride) -> Text {
+fn status_text(scheme: Scheme, ride: Ride) -> Text {
   match ride.status {
     :waiting => "NO DRIVER"
     :offered(name, deadline) => "offered to {name} until {moment_text(deadline)}"
+    :booked(name) | :over(name) => "{name} ({scheme.drivers[name].phone})"
   }
 }
 
@@ -60,7 +61,7 @@ pub fn day_sheet(scheme: Scheme, date: Date) -> Text {
       "{request.passenger} ({request.phone})",
       "{request.from} to {request.to}",
       "{request.needs}",
-      status_text(ride),
+      status_text(scheme, ride),
     ])
   }
 
@@ -69,5 +70,6 @@ pub fn day_sheet(scheme: Scheme, date: Date) -> Text {
 
 pub fn ride_line(scheme: Scheme, index: Size) -> Text {
   ride = scheme.rides[index]
-  "Ride {index + 1}, {span_text(ride.request.hours)}: {status_text(ride)}\n"
+  verb = if ride.status is :booked(_) | :over(_) { "booked with " } else { "" }
+  "Ride {index + 1}, {span_text(ride.request.hours)}: {verb}{status_text(scheme, ride)}\n"
 }

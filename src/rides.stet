@@ -8,10 +8,14 @@ import ./spans { Span }
 pub data Request { passenger: Line, phone: Line, from: Line, to: Line, hours: Span, needs: Room }
 
 // No case can name two drivers.
-pub type Status = waiting | offered(driver: Name, deadline: Moment)
+pub type Status =
+  | waiting
+  | offered(driver: Name, deadline: Moment)
+  | booked(driver: Name)
+  | over(driver: Name)  // It was booked, and its hours have passed.
 
 // Why a driver who was asked isn't asked again.
-pub type Pass = no_answer
+pub type Pass = no_answer | declined
 
 pub data Ride { request: Request, status: Status = :waiting, passes: Map<Name, Pass> = Map() }
 
@@ -20,9 +24,17 @@ pub Ride is Json
 // Returns the driver whose time this ride takes up. An open offer counts, since it may be accepted.
 pub fn Ride.holder(self) -> Name? {
   match @status {
-    :offered(driver, _) => driver
+    :offered(driver, _) | :booked(driver) | :over(driver) => driver
     :waiting => none
   }
+}
+
+pub fn Ride.is_offered_to(self, name: Name) -> Bool {
+  @status is :offered(driver, _) and driver == name
+}
+
+pub fn Ride.is_booked_with(self, name: Name) -> Bool {
+  @status is :booked(driver) and driver == name
 }
 
 // Two coordinators may take the same call. Entered twice, the journey would get two drivers.

@@ -24,11 +24,21 @@ pub type Refusal =
   | miles_in_future
   | in_the_past
   | already_entered(index: Size)
+  | unknown_ride(index: Size)
+  | too_late(Name, index: Size)
+  | not_offered(Name, index: Size)
+  | is_booked(Name, index: Size)
+  | is_over(index: Size)
 
 pub fn Scheme.new(answer_time: AnswerTime) -> Scheme { Scheme { answer_time } }
 
 pub fn Scheme.driver(self, name: Name) -> read Driver {
   @drivers.get(name) else fail Refusal.unknown_driver(name)
+}
+
+pub fn Scheme.ride(self, index: Size) -> read Ride {
+  if index >= @rides.size { fail Refusal.unknown_ride(index) }
+  @rides[index]
 }
 
 pub fn Scheme.add_driver(edit self, name: Name, phone: Line, vehicle: Room) {
@@ -56,16 +66,28 @@ pub fn Scheme.mark_free(edit self, name: Name, spans: [Span]) {
 
 pub fn Scheme.mark_busy(edit self, name: Name, spans: [Span]) {
   var driver = copy @driver(name)
-  for span in spans { driver.free.remove(span) }
+  for span in spans {
+    @refuse_if_booked(name, ride => ride.request.hours.overlaps(span))
+    driver.free.remove(span)
+  }
+
   @replace_driver(name, driver)
+}
+
+// A passenger is counting on a booking, so no other change undoes one as a side effect.
+fn Scheme.refuse_if_booked(self, name: Name, is_affected: fn(Ride) -> Bool) {
+  if @rides.find_where(ride => ride.is_booked_with(name) and is_affected(ride)) is some(index) {
+    fail Refusal.is_booked(name, index)
+  }
 }
 
 // Withdraws any offer that no longer suits the driver.
 fn Scheme.replace_driver(edit self, name: Name, driver: Driver) {
+  @refuse_if_booked(name, ride => not driver.has_room_for(ride.request.needs))
   for index in 0..@rides.size {
     request = @rides[index].request
     still_suits = driver.has_room_for(request.needs) and driver.free.covers(request.hours)
-    if @rides[index].holder() == name and not still_suits { @rides[index].status = :waiting }
+    if @rides[index].is_offered_to(name) and not still_suits { @rides[index].status = :waiting }
   }
 
   @drivers[name] = driver
@@ -127,9 +149,14 @@ fn Scheme.offer(edit self, index: Size, now: Moment) {
 }
 
 fn Scheme.close_if_overdue(edit self, index: Size, now: Moment) {
-  if @rides[index].status is :offered(name, deadline) and deadline <= now {
-    @rides[index].passes[name] = :no_answer
-    @rides[index].status = :waiting
+  ride = @rides[index]
+  match ride.status {
+    :offered(name, deadline) if deadline <= now => {
+      @rides[index].passes[name] = :no_answer
+      @rides[index].status = :waiting
+    }
+    :booked(name) if ride.request.hours.end <= now => @rides[index].status = :over(name)
+    else => {}
   }
 }
 
@@ -138,4 +165,34 @@ fn Scheme.close_if_overdue(edit self, index: Size, now: Moment) {
 pub fn Scheme.catch_up(edit self, now: Moment) {
   for index in 0..@rides.size { @close_if_overdue(index, now) }
   for index in @in_time_order(ride => ride.status is :waiting) { @offer(index, now) }
+}
+
+// Accepting twice is the same as accepting once.
+pub fn Scheme.accept(edit self, index: Size, name: Name, now: Moment) {
+  _ = @driver(name)
+  ride = @ride(index)
+  match ride.status {
+    :offered(driver, deadline) if driver == name => {
+      if deadline <= now { fail Refusal.too_late(name, index) }
+      @rides[index].status = :booked(name)
+    }
+    :booked(driver) | :over(driver) if driver == name => {}
+    _ if ride.passes.get(name) is some(:no_answer) => fail Refusal.too_late(name, index)
+    else => fail Refusal.not_offered(name, index)
+  }
+}
+
+// Turns down an offer, or gives back a booking. A refusal that comes after its offer has run out
+// only notes that there's no use in ringing that driver.
+pub fn Scheme.decline(edit self, index: Size, name: Name) {
+  _ = @driver(name)
+  ride = @ride(index)
+  if ride.holder() == name {
+    if ride.status is :over(_) { fail Refusal.is_over(index) }
+    @rides[index].status = :waiting
+  } else if not ride.passes.has(name) {
+    fail Refusal.not_offered(name, index)
+  }
+
+  @rides[index].passes[name] = :declined
 }

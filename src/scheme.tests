@@ -66,3 +66,27 @@ test "an offer that no longer suits is withdrawn, and can be made again" {
   scheme.catch_up(at(2))
   expect scheme.rides[0].status == :offered("ann", at(6))
 }
+
+test "an acceptance counts until the deadline, even if nothing has caught up since" {
+  var scheme = scheme_of([("ann", car, 1), ("bob", car, 2)])
+  scheme.enter(between(50, 52))
+  expect scheme.accept(0, "ann", at(4)) fails Refusal.too_late("ann", 0)
+  expect scheme.accept(0, "bob", at(1)) fails Refusal.not_offered("bob", 0)
+  scheme.accept(0, "ann", at(4) - 1us)
+  scheme.accept(0, "ann", at(9))
+  scheme.catch_up(at(9))
+  expect scheme.rides[0].status == :booked("ann")
+}
+
+test "a booking blocks a change of vehicle or hours until it's over" {
+  var scheme = scheme_of([("ann", van, 1)])
+  scheme.enter(between(50, 52), one_wheelchair)
+  scheme.accept(0, "ann", at(1))
+  expect scheme.change_driver("ann", "01", car) fails Refusal.is_booked("ann", 0)
+  expect scheme.mark_busy("ann", [between(1, 2), between(51, 60)]) fails Refusal.is_booked("ann", 0)
+  expect scheme.drivers["ann"].free.covers(between(0, 100))
+
+  scheme.catch_up(at(52))
+  scheme.change_driver("ann", "01", car)
+  expect scheme.decline(0, "ann") fails Refusal.is_over(0)
+}
