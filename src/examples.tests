@@ -21,6 +21,12 @@ pub fn request_for(passenger: Str, hours: Span, needs: Room) -> Request {
   Request { passenger, phone: "07", from: "Zennor", to: "Truro", hours, needs }
 }
 
+// Catches up as a command does, with outboxes that work.
+pub fn catch_up_and_send(edit scheme: Scheme, now: Moment) {
+  scheme.catch_up(now)
+  scheme.mark_sent(Set.of(scheme.post.unsent.map(message => message.number)))
+}
+
 // Each driver has a name, a vehicle and recent miles, and is free for 100 hours.
 pub fn scheme_of(drivers: [(Name, Room, u16)]) -> Scheme {
   var scheme = Scheme.new(4h)

@@ -20,11 +20,12 @@ Options is cli.Cli { dir as "--dir FOLDER", command as "COMMAND" }
 const refused: u8 = 1
 const bad_usage: u8 = 2
 const file_trouble: u8 = 3
+const done_with_trouble: u8 = 4
 
-fn run(folder: Path, command: Command) -> Text {
+fn run(folder: Path, command: Command) -> store.Outcome {
   if command is :init(setup) {
     store.set_up(folder, Scheme.new(setup.answer_time))
-    return "The scheme is set up.\n"
+    return store.Outcome { output: "The scheme is set up.\n" }
   }
 
   store.take_turn(folder, (edit scheme, now) => commands.run(command, edit scheme, now))
@@ -54,7 +55,7 @@ fn main() -> u8 {
   // everyone else, whatever umask each of them has.
   _ = ProcessControl.umask(0o007)
 
-  output = run(folder, options.command) catch e {
+  outcome = run(folder, options.command) catch e {
     return match e {
       Refusal(refusal) => complain(refused, commands.explain(refusal))
       BadTime(bad) => complain(bad_usage, bad.text())
@@ -63,9 +64,15 @@ fn main() -> u8 {
     }
   }
 
-  io.write_stdout(output) catch e {
-    return complain(file_trouble, "the command was done, but its output was lost: {e}")
+  var exit_code: u8 = 0
+  for delay in outcome.delays {
+    exit_code =
+      complain(done_with_trouble, "done, but a message will be tried again: {delay.unquoted()}")
   }
 
-  0
+  io.write_stdout(outcome.output) catch e {
+    return complain(done_with_trouble, "done, but the output was lost: {e}")
+  }
+
+  exit_code
 }

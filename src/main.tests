@@ -1,6 +1,9 @@
 // These tests run the real main on a simulated machine.
+import io
 import time
-import server/scenarios { CommandResult, move_clock, read_file, run_command, write_file }
+import server/scenarios {
+  CommandResult, main_host, move_clock, read_file, remove_file, run_command, write_file,
+}
 
 fn on_empty_machine(scene: fn()) {
   scenarios.run(main, autostart: false, settings: ["RIDES_DIR=village"], scene)
@@ -181,5 +184,49 @@ test "a ride that is refused or given back goes to the next driver at once" with
     expect_refusal("decline 1 bob", "ride 1 isn't on offer to bob")
     expect output_of("decline 1 ann").contains("offered to bob until Wed 2027-01-06 12:00")
     expect output_of("decline 1 bob").contains("NO DRIVER")
+  })
+}
+
+fn outbox(driver: Str) -> List<Text> {
+  main_host().run_function(() => {
+    io.list_names("village/outbox/{driver}") catch io.Error { reason: :missing, .. } { [] }
+  })
+}
+
+test "each driver's outbox tells them what happened, once" with scenarios {
+  with_open_offer(() => {
+    expect read_file("village/outbox/ann/00000001-ride-1-offer.txt") == """
+      Driver: ann (01)
+
+      Can you drive ride 1? Please answer by Wed 2027-01-06 12:00.
+
+      When: Fri 2027-01-08 14:00-15:00
+      From: Zennor
+      To: Truro
+      Needs: 1 seat
+
+      """
+    remove_file("village/outbox/ann/00000001-ride-1-offer.txt")
+    move_clock(4h)
+    _ = output_of("accept 1 bob")
+    _ = output_of("accept 1 bob")
+    expect outbox("ann") == ["00000002-ride-1-expired.txt"]
+    expect outbox("bob") == ["00000003-ride-1-offer.txt", "00000004-ride-1-booked.txt"]
+    expect read_file("village/outbox/bob/00000004-ride-1-booked.txt") is some(letter)
+      and letter.contains("Jago (07)")
+  })
+}
+
+test "a broken outbox delays only its own messages" with scenarios {
+  with_open_offer(() => {
+    write_file("village/outbox/bob", "in the way")
+    ran = run_command("decline 1 ann")
+    expect ran.exit_code == 4 and ran.stderr.contains("outbox/bob")
+    expect outbox("ann").last() == "00000002-ride-1-declined.txt"
+
+    move_clock(9h)
+    remove_file("village/outbox/bob")
+    expect output_of("sheet 2027-01-08").contains("offered to bob until Wed 2027-01-06 21:00")
+    expect outbox("bob") == ["00000004-ride-1-offer.txt"]
   })
 }

@@ -2,6 +2,7 @@
 import json { Json }
 import time { Date }
 import ./drivers { Driver, Line, Miles, Name, Room }
+import ./post { Post }
 import ./rides { Request, Ride }
 import ./spans { Span }
 import ./uk_time { date_of }
@@ -13,6 +14,7 @@ pub type Scheme {
   pub readonly drivers: Map<Name, Driver> = Map(),
   // Rides are never removed. People know each by its number, which is its index plus one.
   pub readonly rides: List<Ride> = [],
+  pub readonly post: Post = Post.new(),
 }
 
 pub Scheme is Json { is_saved = true }
@@ -87,10 +89,16 @@ fn Scheme.replace_driver(edit self, name: Name, driver: Driver) {
   for index in 0..@rides.size {
     request = @rides[index].request
     still_suits = driver.has_room_for(request.needs) and driver.free.covers(request.hours)
-    if @rides[index].is_offered_to(name) and not still_suits { @rides[index].status = :waiting }
+    if @rides[index].is_offered_to(name) and not still_suits { @withdraw(index) }
   }
 
   @drivers[name] = driver
+}
+
+fn Scheme.withdraw(edit self, index: Size) {
+  :offered(name, _) = @rides[index].status else return
+  @post.tell(name, index, :withdrawn)
+  @rides[index].status = :waiting
 }
 
 // Returns the new ride's index.
@@ -145,13 +153,30 @@ fn Scheme.offer(edit self, index: Size, now: Moment) {
   pickup = ride.request.hours.start
   if ride.status is not :waiting or pickup <= now { return }
   name = @next_to_ask(ride, date_of(now)) else return
-  @rides[index].status = :offered(name, min(now + @answer_time, pickup))
+  deadline = @deadline_from(now, pickup)
+  @post.tell(name, index, :offer(deadline))
+  @rides[index].status = :offered(name, deadline)
+}
+
+fn Scheme.deadline_from(self, now: Moment, pickup: Moment) -> Moment {
+  min(now + @answer_time, pickup)
+}
+
+// A driver's time to answer doesn't run while a crash or a broken outbox keeps the offer from them.
+fn Scheme.extend_if_unsent(edit self, index: Size, now: Moment) {
+  :offered(name, deadline) = @rides[index].status else return
+  extended = @deadline_from(now, @rides[index].request.hours.start)
+  if deadline < extended and @post.owes(name, index) {
+    @post.tell(name, index, :offer(extended))
+    @rides[index].status = :offered(name, extended)
+  }
 }
 
 fn Scheme.close_if_overdue(edit self, index: Size, now: Moment) {
   ride = @rides[index]
   match ride.status {
     :offered(name, deadline) if deadline <= now => {
+      @post.tell(name, index, :expired)
       @rides[index].passes[name] = :no_answer
       @rides[index].status = :waiting
     }
@@ -163,7 +188,11 @@ fn Scheme.close_if_overdue(edit self, index: Size, now: Moment) {
 // Does all that has fallen due. Overdue offers are closed first, as that frees their drivers. Then
 // the most urgent ride has the first pick.
 pub fn Scheme.catch_up(edit self, now: Moment) {
-  for index in 0..@rides.size { @close_if_overdue(index, now) }
+  for index in 0..@rides.size {
+    @extend_if_unsent(index, now)
+    @close_if_overdue(index, now)
+  }
+
   for index in @in_time_order(ride => ride.status is :waiting) { @offer(index, now) }
 }
 
@@ -174,6 +203,7 @@ pub fn Scheme.accept(edit self, index: Size, name: Name, now: Moment) {
   match ride.status {
     :offered(driver, deadline) if driver == name => {
       if deadline <= now { fail Refusal.too_late(name, index) }
+      @post.tell(name, index, :booked)
       @rides[index].status = :booked(name)
     }
     :booked(driver) | :over(driver) if driver == name => {}
@@ -189,6 +219,7 @@ pub fn Scheme.decline(edit self, index: Size, name: Name) {
   ride = @ride(index)
   if ride.holder() == name {
     if ride.status is :over(_) { fail Refusal.is_over(index) }
+    @post.tell(name, index, :declined)
     @rides[index].status = :waiting
   } else if not ride.passes.has(name) {
     fail Refusal.not_offered(name, index)
@@ -196,3 +227,5 @@ pub fn Scheme.decline(edit self, index: Size, name: Name) {
 
   @rides[index].passes[name] = :declined
 }
+
+pub fn Scheme.mark_sent(edit self, numbers: Set<Int>) { @post.mark_sent(numbers) }

@@ -1,32 +1,34 @@
-import ./examples { at, between, car, one_seat, one_wheelchair, request_for, scheme_of, van }
+import ./examples {
+  at, between, car, catch_up_and_send, one_seat, one_wheelchair, request_for, scheme_of, van,
+}
 
 fn Scheme.enter(edit self, hours: Span, needs: Room = one_seat) {
   _ = @add_ride(request_for("passenger {@rides.size}", hours, needs), at(0))
-  @catch_up(at(0))
+  catch_up_and_send(edit self, at(0))
 }
 
 test "a ride goes to each driver in order of mileage, and then of name" {
   var scheme = scheme_of([("cat", car, 20), ("ann", car, 30), ("bob", car, 20)])
   scheme.enter(between(50, 52))
   expect scheme.rides[0].status == :offered("bob", at(4))
-  scheme.catch_up(at(4) - 1us)
+  catch_up_and_send(edit scheme, at(4) - 1us)
   expect scheme.rides[0].status == :offered("bob", at(4))
-  scheme.catch_up(at(4))
+  catch_up_and_send(edit scheme, at(4))
   expect scheme.rides[0].status == :offered("cat", at(8))
-  scheme.catch_up(at(8))
+  catch_up_and_send(edit scheme, at(8))
   expect scheme.rides[0].status == :offered("ann", at(12))
-  scheme.catch_up(at(12))
+  catch_up_and_send(edit scheme, at(12))
   expect scheme.rides[0].status == :waiting
 }
 
 test "after a long idle spell the next driver has a full turn, but not past the pickup" {
   var scheme = scheme_of([("ann", car, 1), ("bob", car, 2), ("cat", car, 3), ("dan", car, 4)])
   scheme.enter(between(50, 52))
-  scheme.catch_up(at(40))
+  catch_up_and_send(edit scheme, at(40))
   expect scheme.rides[0].status == :offered("bob", at(44))
-  scheme.catch_up(at(49))
+  catch_up_and_send(edit scheme, at(49))
   expect scheme.rides[0].status == :offered("cat", at(50))
-  scheme.catch_up(at(50))
+  catch_up_and_send(edit scheme, at(50))
   expect scheme.rides[0].status == :waiting
 }
 
@@ -45,7 +47,7 @@ test "an open offer holds the driver's time until it runs out" {
   scheme.enter(between(51, 53))
   scheme.enter(between(53, 54))
   expect scheme.rides.map(ride => ride.holder()) == ["ann", none, none, "ann"]
-  scheme.catch_up(at(4))
+  catch_up_and_send(edit scheme, at(4))
   expect scheme.rides.map(ride => ride.holder()) == [none, none, "ann", none]
 }
 
@@ -58,12 +60,12 @@ test "an offer that no longer suits is withdrawn, and can be made again" {
     scheme.mark_busy("ann", [between(51, 52)])
   }
 
-  scheme.catch_up(at(1))
+  catch_up_and_send(edit scheme, at(1))
   expect scheme.rides[0].status == :waiting
 
   scheme.change_driver("ann", "01", van)
   scheme.mark_free("ann", [between(51, 52)])
-  scheme.catch_up(at(2))
+  catch_up_and_send(edit scheme, at(2))
   expect scheme.rides[0].status == :offered("ann", at(6))
 }
 
@@ -74,7 +76,7 @@ test "an acceptance counts until the deadline, even if nothing has caught up sin
   expect scheme.accept(0, "bob", at(1)) fails Refusal.not_offered("bob", 0)
   scheme.accept(0, "ann", at(4) - 1us)
   scheme.accept(0, "ann", at(9))
-  scheme.catch_up(at(9))
+  catch_up_and_send(edit scheme, at(9))
   expect scheme.rides[0].status == :booked("ann")
 }
 
@@ -86,7 +88,18 @@ test "a booking blocks a change of vehicle or hours until it's over" {
   expect scheme.mark_busy("ann", [between(1, 2), between(51, 60)]) fails Refusal.is_booked("ann", 0)
   expect scheme.drivers["ann"].free.covers(between(0, 100))
 
-  scheme.catch_up(at(52))
+  catch_up_and_send(edit scheme, at(52))
   scheme.change_driver("ann", "01", car)
   expect scheme.decline(0, "ann") fails Refusal.is_over(0)
+}
+
+test "an offer that was never written doesn't use up the driver's turn" {
+  var scheme = scheme_of([("ann", car, 1), ("bob", car, 2)])
+  _ = scheme.add_ride(request_for("Jago", between(50, 52), one_seat), at(0))
+  scheme.catch_up(at(0))
+  scheme.catch_up(at(10))
+  expect scheme.rides[0].status == :offered("ann", at(14))
+  expect scheme.post.unsent.map(message => message.news) == [:offer(at(14))]
+  scheme.catch_up(at(50))
+  expect scheme.post.unsent.map(message => message.news) == [:expired]
 }

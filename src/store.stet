@@ -2,11 +2,17 @@
 // kernel releases if a command dies.
 import io
 import json
+import ./letters
+import ./post { Message }
 import ./scheme { Scheme }
 
 const state_file = "scheme.json"
 
 pub type Problem = not_set_up | already_set_up | damaged(json.Error)
+
+// What a command that was done has to say. Any delays are of messages, which the next command will
+// try again.
+pub data Outcome { output: Text, delays: List<io.Error> = [] }
 
 pub fn set_up(path: Path, scheme: Scheme) {
   folder = io.Folder.open_or_create(path)
@@ -21,7 +27,7 @@ pub fn set_up(path: Path, scheme: Scheme) {
 
 // Runs one command while all others wait, and returns what it has to print. The caller prints that
 // after the lock is gone, so that a pager can't hold up the other coordinators.
-pub fn take_turn<E>(path: Path, command: fn(edit Scheme, Moment) -> Text fails E) -> Text {
+pub fn take_turn<E>(path: Path, command: fn(edit Scheme, Moment) -> Text fails E) -> Outcome {
   folder = io.Folder.open_to_edit(path) catch io.Error { reason: :missing, .. } {
     fail Problem.not_set_up
   }
@@ -35,15 +41,40 @@ pub fn take_turn<E>(path: Path, command: fn(edit Scheme, Moment) -> Text fails E
 
   // Overdue business is saved by itself, so it stays done even if the command is refused.
   scheme.catch_up(now)
-  commit(folder, scheme, edit saved)
+  _ = commit(folder, edit scheme, edit saved)  // The second commit reports any delay that lasts.
 
   output = command(edit scheme, now)
   scheme.catch_up(now)  // The command may have made new offers possible.
-  commit(folder, scheme, edit saved)
-  output
+  Outcome { output, delays: commit(folder, edit scheme, edit saved) }
 }
 
-fn commit(folder: io.Folder, scheme: Scheme, edit saved: Scheme) {
+// Saves the scheme, and only then writes the messages that it owes. It fails if the scheme isn't
+// saved. One driver's broken outbox mustn't stop the rest, so it returns any later trouble instead.
+fn commit(folder: io.Folder, edit scheme: Scheme, edit saved: Scheme) -> List<io.Error> {
+  save_if_changed(folder, scheme, edit saved)
+
+  var sent = Set<Int>(), delays = List<io.Error>()
+  for message in scheme.post.unsent {
+    deliver(folder, scheme, message) catch e {
+      delays.push(e)
+      continue
+    }
+
+    sent.add(message.number)
+  }
+
+  scheme.mark_sent(sent)
+  save_if_changed(folder, scheme, edit saved) catch e { delays.push(e) }
+  delays
+}
+
+fn deliver(folder: io.Folder, scheme: Scheme, message: Message) {
+  outbox = "outbox/{message.driver}"
+  folder.make_folders(outbox)
+  folder.save("{outbox}/{letters.file_name(message)}", letters.letter(scheme, message))
+}
+
+fn save_if_changed(folder: io.Folder, scheme: Scheme, edit saved: Scheme) {
   if scheme == saved { return }
   save(folder, scheme)
   saved = scheme
