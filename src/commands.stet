@@ -18,6 +18,8 @@ pub type Command =
   | request(date: Date, hours: ClockRange, NewRide)  // enter a ride
   | accept(ride: RideNumber, name: Name)  // a driver accepts an offer
   | decline(ride: RideNumber, name: Name)  // a driver refuses an offer, or gives a ride back
+  | assign(ride: RideNumber, name: Name)  // book a driver who said yes on the phone
+  | cancel(ride: RideNumber)  // call a ride off
   | expire  // move overdue offers on, as every command does first
   | sheet(date: Date?)  // print the day sheet, for today by default
   | driver(name: Name)  // show one driver
@@ -109,6 +111,14 @@ pub fn run(command: Command, edit scheme: Scheme, now: Moment) -> Text {
       scheme.decline(ride - 1, name)
       outcome(edit scheme, ride - 1, now)
     }
+    :assign(ride, name) => {
+      scheme.assign(ride - 1, name)
+      outcome(edit scheme, ride - 1, now)
+    }
+    :cancel(ride) => {
+      scheme.cancel(ride - 1)
+      outcome(edit scheme, ride - 1, now)
+    }
     :expire => ""
     :sheet(date) => reports.day_sheet(scheme, date else date_of(now))
     :driver(name) => reports.driver_page(scheme, name, now)
@@ -158,5 +168,8 @@ pub fn explain(refusal: Refusal) -> Text {
     :not_offered(name, index) => "ride {index + 1} isn't on offer to {name}"
     :is_booked(name, index) => "{name} is booked for ride {index + 1}, and has to decline it first"
     :is_over(index) => "ride {index + 1} is over"
+    :is_cancelled(index) => "ride {index + 1} is cancelled"
+    :clash(name, index) => "{name} has ride {index + 1} at that time"
+    :no_room(name, index) => "{name}'s vehicle doesn't have the room that ride {index + 1} needs"
   }
 }

@@ -14,6 +14,7 @@ table label(news: News) -> Str {
   :declined  => "declined"
   :expired   => "expired"
   :withdrawn => "withdrawn"
+  :cancelled => "cancelled"
 }
 
 // Only the driver who is booked is told who the passenger is.
@@ -26,6 +27,7 @@ pub fn letter(scheme: Scheme, message: Message) -> Text {
     :declined => "You have declined ride {number}. Please don't drive it."
     :expired => "The offer of ride {number} has run out. Please don't drive it."
     :withdrawn => "The offer of ride {number} is withdrawn. Please don't drive it."
+    :cancelled => "Ride {number} is cancelled. Please don't drive it."
   }
 
   """

@@ -230,3 +230,36 @@ test "a broken outbox delays only its own messages" with scenarios {
     expect outbox("bob") == ["00000004-ride-1-offer.txt"]
   })
 }
+
+test "assigning a ride withdraws the offers that stand in its way" with scenarios {
+  with_open_offer(() => {
+    expect output_of(request("Kerra", "2027-01-08 14:30-16:00")).contains("offered to bob")
+    expect output_of("assign 1 bob").contains("booked with bob")
+    expect outbox("ann")[1..] == ["00000003-ride-1-withdrawn.txt", "00000006-ride-2-offer.txt"]
+    expect outbox("bob")[1..] == ["00000004-ride-2-withdrawn.txt", "00000005-ride-1-booked.txt"]
+    expect_refusal("accept 1 ann", "ride 1 isn't on offer to ann")
+    expect_refusal("assign 1 ann", "bob is booked for ride 1, and has to decline it first")
+    expect_refusal("assign 2 bob", "bob has ride 1 at that time")
+  })
+}
+
+test "assigning needs room, but not free hours" with scenarios {
+  with_open_offer(() => {
+    _ = output_of(request("Kerra", "2027-01-09 10:00-11:00", "--wheelchairs 1"))
+    expect_refusal("assign 2 bob", "bob's vehicle doesn't have the room that ride 2 needs")
+    _ = output_of("change-driver bob --wheelchairs 1")
+    expect output_of("assign 2 bob").contains("booked with bob")
+  })
+}
+
+test "cancelling tells the driver, and frees their time and the journey" with scenarios {
+  accepts_first = each(false, true)
+  with_open_offer(() => {
+    if accepts_first { _ = output_of("accept 1 ann") }
+    expect output_of("cancel 1") == "Ride 1, Fri 2027-01-08 14:00-15:00: cancelled\n"
+    expect outbox("ann").last() is some(name) and name.ends_with("ride-1-cancelled.txt")
+    expect_refusal("accept 1 ann", "ride 1 is cancelled")
+    expect_refusal("assign 1 bob", "ride 1 is cancelled")
+    expect output_of(request("Jago", "2027-01-08 14:30-15:30")).contains("offered to ann")
+  })
+}

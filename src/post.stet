@@ -3,7 +3,7 @@
 import json { Json }
 import ./drivers { Name }
 
-pub type News = offer(deadline: Moment) | booked | declined | expired | withdrawn
+pub type News = offer(deadline: Moment) | booked | declined | expired | withdrawn | cancelled
 
 // `ride` is the ride's index.
 pub data Message { number: Int, driver: Name, ride: Size, news: News }

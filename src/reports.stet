@@ -38,6 +38,7 @@ fn status_text(scheme: Scheme, ride: Ride) -> Text {
     :waiting => "NO DRIVER"
     :offered(name, deadline) => "offered to {name} until {moment_text(deadline)}"
     :booked(name) | :over(name) => "{name} ({scheme.drivers[name].phone})"
+    :cancelled => "cancelled"
   }
 }
 

@@ -13,6 +13,7 @@ pub type Status =
   | offered(driver: Name, deadline: Moment)
   | booked(driver: Name)
   | over(driver: Name)  // It was booked, and its hours have passed.
+  | cancelled
 
 // Why a driver who was asked isn't asked again.
 pub type Pass = no_answer | declined
@@ -25,7 +26,15 @@ pub Ride is Json
 pub fn Ride.holder(self) -> Name? {
   match @status {
     :offered(driver, _) | :booked(driver) | :over(driver) => driver
-    :waiting => none
+    :waiting | :cancelled => none
+  }
+}
+
+// Returns the driver who has agreed to this ride.
+pub fn Ride.driver(self) -> Name? {
+  match @status {
+    :booked(driver) | :over(driver) => driver
+    :waiting | :offered(_, _) | :cancelled => none
   }
 }
 
@@ -39,7 +48,8 @@ pub fn Ride.is_booked_with(self, name: Name) -> Bool {
 
 // Two coordinators may take the same call. Entered twice, the journey would get two drivers.
 pub fn Ride.is_same_journey(self, request: Request) -> Bool {
-  @request.hours.overlaps(request.hours)
+  @status is not :cancelled
+    and @request.hours.overlaps(request.hours)
     and name_key(@request.passenger) == name_key(request.passenger)
     and name_key(@request.from) == name_key(request.from)
 }

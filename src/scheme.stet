@@ -31,6 +31,9 @@ pub type Refusal =
   | not_offered(Name, index: Size)
   | is_booked(Name, index: Size)
   | is_over(index: Size)
+  | is_cancelled(index: Size)
+  | clash(Name, index: Size)
+  | no_room(Name, index: Size)
 
 pub fn Scheme.new(answer_time: AnswerTime) -> Scheme { Scheme { answer_time } }
 
@@ -207,6 +210,7 @@ pub fn Scheme.accept(edit self, index: Size, name: Name, now: Moment) {
       @rides[index].status = :booked(name)
     }
     :booked(driver) | :over(driver) if driver == name => {}
+    :cancelled => fail Refusal.is_cancelled(index)
     _ if ride.passes.get(name) is some(:no_answer) => fail Refusal.too_late(name, index)
     else => fail Refusal.not_offered(name, index)
   }
@@ -226,6 +230,42 @@ pub fn Scheme.decline(edit self, index: Size, name: Name) {
   }
 
   @rides[index].passes[name] = :declined
+}
+
+// Books a driver who has said yes on the phone, whatever their free hours and place in line.
+pub fn Scheme.assign(edit self, index: Size, name: Name) {
+  request = copy @ride(index).request
+  has_room = @driver(name).has_room_for(request.needs)
+  match @rides[index].status {
+    :booked(driver) if driver == name => return
+    :booked(driver) => fail Refusal.is_booked(driver, index)
+    :over(_) => fail Refusal.is_over(index)
+    :cancelled => fail Refusal.is_cancelled(index)
+    :waiting | :offered(_, _) => {}
+  }
+
+  if not has_room { fail Refusal.no_room(name, index) }
+  if @booking_during(name, request.hours) is some(other) { fail Refusal.clash(name, other) }
+
+  @withdraw(index)
+  for other in 0..@rides.size {
+    if @rides[other].is_offered_to(name) and @rides[other].request.hours.overlaps(request.hours) {
+      @withdraw(other)
+    }
+  }
+
+  @post.tell(name, index, :booked)
+  @rides[index].status = :booked(name)
+}
+
+// Returns the index of a ride that the driver has agreed to in those hours.
+pub fn Scheme.booking_during(self, name: Name, hours: Span) -> Size? {
+  @rides.find_where(ride => ride.request.hours.overlaps(hours) and ride.driver() == name)
+}
+
+pub fn Scheme.cancel(edit self, index: Size) {
+  if @ride(index).holder() is some(name) { @post.tell(name, index, :cancelled) }
+  @rides[index].status = :cancelled
 }
 
 pub fn Scheme.mark_sent(edit self, numbers: Set<Int>) { @post.mark_sent(numbers) }
