@@ -22,6 +22,7 @@ pub type Command =
   | cancel(ride: RideNumber)  // call a ride off
   | expire  // move overdue offers on, as every command does first
   | sheet(date: Date?)  // print the day sheet, for today by default
+  | calls  // list the rides that need a phone call
   | driver(name: Name)  // show one driver
   | drivers  // list the drivers
 
@@ -121,6 +122,7 @@ pub fn run(command: Command, edit scheme: Scheme, now: Moment) -> Text {
     }
     :expire => ""
     :sheet(date) => reports.day_sheet(scheme, date else date_of(now))
+    :calls => reports.call_list(scheme, now)
     :driver(name) => reports.driver_page(scheme, name, now)
     :drivers => reports.driver_list(scheme, now)
   }

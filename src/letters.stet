@@ -18,10 +18,10 @@ table label(news: News) -> Str {
 }
 
 // Only the driver who is booked is told who the passenger is.
-pub fn letter(scheme: Scheme, message: Message) -> Text {
+pub fn opening(scheme: Scheme, message: Message) -> Text {
   request = scheme.rides[message.ride].request
   number = message.ride + 1
-  opening = match message.news {
+  match message.news {
     :offer(deadline) => "Can you drive ride {number}? Please answer by {moment_text(deadline)}."
     :booked => "Ride {number} is yours. The passenger is {request.passenger} ({request.phone})."
     :declined => "You have declined ride {number}. Please don't drive it."
@@ -29,11 +29,14 @@ pub fn letter(scheme: Scheme, message: Message) -> Text {
     :withdrawn => "The offer of ride {number} is withdrawn. Please don't drive it."
     :cancelled => "Ride {number} is cancelled. Please don't drive it."
   }
+}
 
+pub fn letter(scheme: Scheme, message: Message) -> Text {
+  request = scheme.rides[message.ride].request
   """
     Driver: {message.driver} ({scheme.drivers[message.driver].phone})
 
-    {opening}
+    {opening(scheme, message)}
 
     When: {span_text(request.hours)}
     From: {request.from}

@@ -1,7 +1,9 @@
 // The lists that coordinators read.
 import time { Date }
 import unicode
+import ./calls { Call, calls_needed, worth_ringing }
 import ./drivers { Name, is_recent }
+import ./letters
 import ./rides { Ride }
 import ./scheme { Scheme }
 import ./uk_time { clock_range_text, date_of, date_text, moment_text, span_text, whole_day }
@@ -37,7 +39,7 @@ fn status_text(scheme: Scheme, ride: Ride) -> Text {
   match ride.status {
     :waiting => "NO DRIVER"
     :offered(name, deadline) => "offered to {name} until {moment_text(deadline)}"
-    :booked(name) | :over(name) => "{name} ({scheme.drivers[name].phone})"
+    :booked(name) | :over(name) => contact(scheme, name)
     :cancelled => "cancelled"
   }
 }
@@ -73,4 +75,61 @@ pub fn ride_line(scheme: Scheme, index: Size) -> Text {
   ride = scheme.rides[index]
   verb = if ride.status is :booked(_) | :over(_) { "booked with " } else { "" }
   "Ride {index + 1}, {span_text(ride.request.hours)}: {verb}{status_text(scheme, ride)}\n"
+}
+
+fn contact(scheme: Scheme, name: Name) -> Text { "{name} ({scheme.drivers[name].phone})" }
+
+pub fn call_list(scheme: Scheme, now: Moment) -> Text {
+  var entries = calls_needed(scheme, now).map(call => call_entry(scheme, call, now))
+  for message in scheme.post.unsent {
+    if message.news is :offer(_) { continue }  // Its ride has an entry already.
+    entries.push(
+      "Tell {contact(scheme, message.driver)}, whose outbox can't be written:\n  {letters.opening(scheme, message)}\n"
+    )
+  }
+
+  if entries.is_empty() { "No rides need a phone call.\n" } else { entries.join("\n") }
+}
+
+fn call_entry(scheme: Scheme, call: Call, now: Moment) -> Text {
+  ride = scheme.rides[call.ride]
+  request = ride.request
+  advice = match call.reason {
+    :missed =>
+      "MISSED: it had no driver at the pickup time. Ring the passenger, then cancel or assign it."
+    :nobody_to_ask => "No driver is left to offer it to."
+    :urgent(name) => "The pickup is soon, and {name} hasn't answered yet."
+    :offer_unsent(name) => "The offer couldn't be written to {name}'s outbox."
+  }
+
+  var entry = """
+    Ride {call.ride + 1}, {span_text(request.hours)}: {request.passenger} ({request.phone})
+      {request.from} to {request.to}, {request.needs}
+      {advice}
+
+    """
+  if request.hours.end <= now { return entry }
+
+  names = worth_ringing(scheme, call.ride, date_of(now))
+  if names.is_empty() {
+    entry += "  There's no driver worth ringing. Tell the passenger.\n"
+  }
+
+  for name in names {
+    entry += "  Try {contact(scheme, name)}: {standing(scheme, ride, name)}\n"
+  }
+
+  entry
+}
+
+// Says why a driver who is worth ringing hasn't got the ride already.
+fn standing(scheme: Scheme, ride: Ride, name: Name) -> Str {
+  if ride.is_offered_to(name) { return "has the offer" }
+  if ride.passes.has(name) { return "didn't answer" }
+  if not scheme.drivers[name].free.covers(ride.request.hours) { return "not listed as free" }
+  if scheme.is_committed(name, ride.request.hours) {
+    "has another offer at that time"
+  } else {
+    "not asked"
+  }
 }

@@ -125,7 +125,7 @@ pub fn Scheme.in_time_order(self, is_wanted: fn(Ride) -> Bool) -> List<Size> {
   indexes.sorted_by(index => @rides[index].request.hours.start)
 }
 
-fn Scheme.is_committed(self, name: Name, hours: Span) -> Bool {
+pub fn Scheme.is_committed(self, name: Name, hours: Span) -> Bool {
   @rides.any(ride => ride.request.hours.overlaps(hours) and ride.holder() == name)
 }
 

@@ -1,0 +1,52 @@
+// Which rides need a phone call, and who is worth ringing.
+import time { Date }
+import ./drivers { Name }
+import ./scheme { Scheme }
+
+// With less time than this to go, an unanswered offer is too slow a way to find a driver.
+const urgent_within = 24h
+
+pub type Reason =
+  | missed  // The pickup time came with no driver.
+  | nobody_to_ask
+  | urgent(Name)  // It's on offer, but the pickup is soon.
+  | offer_unsent(Name)
+
+// A missed ride stays on the list until it's cancelled or assigned, so that someone sees it.
+fn reason_to_call(scheme: Scheme, index: Size, now: Moment) -> Reason? {
+  ride = scheme.rides[index]
+  pickup = ride.request.hours.start
+  match ride.status {
+    :waiting => if pickup <= now { :missed } else { :nobody_to_ask }
+    :offered(name, _) if scheme.post.owes(name, index) => :offer_unsent(name)
+    :offered(name, _) if pickup - now <= urgent_within => :urgent(name)
+    :offered(_, _) | :booked(_) | :over(_) | :cancelled => none
+  }
+}
+
+// `ride` is the ride's index.
+pub data Call { ride: Size, reason: Reason }
+
+// Returns the calls to make, earliest pickup first.
+pub fn calls_needed(scheme: Scheme, now: Moment) -> List<Call> {
+  var calls = List<Call>()
+  for index in 0..scheme.rides.size {
+    if reason_to_call(scheme, index, now) is some(reason) {
+      calls.push(Call { ride: index, reason })
+    }
+  }
+
+  calls.sorted_by(call => scheme.rides[call.ride].request.hours.start)
+}
+
+// Returns the drivers who could be assigned the ride and haven't refused it, least mileage first.
+pub fn worth_ringing(scheme: Scheme, index: Size, today: Date) -> List<Name> {
+  ride = scheme.rides[index]
+  names = scheme.drivers.keys().filter(name => {
+    scheme.drivers[name].has_room_for(ride.request.needs)
+      and ride.passes.get(name) is not some(:declined)
+      and scheme.booking_during(name, ride.request.hours) is none
+  })
+
+  names.sorted().sorted_by(name => scheme.drivers[name].recent_miles(today))
+}
