@@ -2,7 +2,8 @@
 import io
 import time
 import server/scenarios {
-  CommandResult, main_host, move_clock, read_file, remove_file, run_command, write_file,
+  CommandResult, check_all_or_nothing, check_concurrent, main_host, move_clock, read_file,
+  remove_file, run_command, start_command, write_file,
 }
 
 fn on_empty_machine(scene: fn()) {
@@ -10,10 +11,10 @@ fn on_empty_machine(scene: fn()) {
 }
 
 // The scene begins at 08:00 on Wednesday 2027-01-06.
-fn with_scheme(scene: fn()) {
+fn with_scheme(options: Str = "", scene: fn()) {
   on_empty_machine(() => {
     move_clock((time.parse("2027-01-06T08:00:00Z") else panic("it's a valid time")) - Clock.now())
-    _ = output_of("init")
+    _ = output_of("init {options}")
     scene()
   })
 }
@@ -142,13 +143,17 @@ test "a ride can't be entered twice, or in the past" with scenarios {
   })
 }
 
+fn enter_drivers() {
+  _ = output_of("add-driver ann --phone 01 --seats 3")
+  _ = output_of("add-driver bob --phone 02 --seats 3")
+  _ = output_of("free ann 2027-01-08 09:00-17:00")
+  _ = output_of("free bob 2027-01-08 09:00-17:00")
+}
+
 // Ride 1 is on offer to ann until 12:00, and bob is next in line.
 fn with_open_offer(scene: fn()) {
   with_scheme(() => {
-    _ = output_of("add-driver ann --phone 01 --seats 3")
-    _ = output_of("add-driver bob --phone 02 --seats 3")
-    _ = output_of("free ann 2027-01-08 09:00-17:00")
-    _ = output_of("free bob 2027-01-08 09:00-17:00")
+    enter_drivers()
     expect output_of(request("Jago", "2027-01-08 14:00-15:00"))
       == "Ride 1, Fri 2027-01-08 14:00-15:00: offered to ann until Wed 2027-01-06 12:00\n"
     scene()
@@ -310,5 +315,73 @@ test "messages that can't be written are on the call list" with scenarios {
         Ride 1 is cancelled. Please don't drive it.
 
       """
+  })
+}
+
+// One command of each kind that can move ride 1 or its drivers.
+table Rival   | arguments: Str {
+  accept_ann  | "accept 1 ann"
+  accept_bob  | "accept 1 bob"
+  decline     | "decline 1 ann"
+  expire      | "expire"
+  assign      | "assign 1 bob"
+  cancel      | "cancel 1"
+  busy        | "busy ann 2027-01-08 14:00-15:00"
+  overlapping | "request 2027-01-08 14:30-16:00 --passenger Kerra --phone 07 --from Paul --to Truro"
+}
+
+test "two commands at once act as if one ran after the other" (
+  first: Rival,
+  second: Rival,
+  is_overdue: Bool,
+) with scenarios {
+  set_time_limit(120s)
+  with_open_offer(() => {
+    if is_overdue { move_clock(4h) }
+    check_concurrent(first.arguments, second.arguments, reads: ["sheet 2027-01-08"])
+  })
+}
+
+test "an acceptance that waits for the lock until after its deadline is too late" with scenarios {
+  with_open_offer(() => {
+    move_clock(4h - 3s)
+    racers = main_host().run_function(() => {
+      _lock = io.lock("village/")
+      started = ["accept 1 ann", "expire", "accept 1 bob"].map(words => start_command(words))
+      scenarios.wait(5s)
+      started
+    })
+
+    expect racers.map(racer => racer.wait_for_exit(1m)) == [1, 0, 0]
+    expect outbox("ann")[1..] == ["00000002-ride-1-expired.txt"]
+    expect output_of("sheet 2027-01-08").contains("bob (02)")
+  })
+}
+
+test "whatever fails, a change and its messages happen completely or not at all" with scenarios {
+  set_time_limit(120s)
+  (elapsed, command) = each(
+    (25h, "accept 1 ann"),
+    (25h, "decline 1 ann"),
+    (25h, "assign 1 bob"),
+    (25h, "cancel 1"),
+    (31h, "expire"),
+    (31h, "accept 1 bob"),
+  )
+
+  // If bob's offer is held up until he has accepted it, he is rightly sent just the booking.
+  overtaken: List<Text> = if command == "accept 1 bob" {
+    ["village/outbox/bob/00000003-ride-1-offer.txt"]
+  } else {
+    []
+  }
+
+  // A run after a fault comes a little later. With this answer time, any new offer lasts until the
+  // pickup, so its deadline is the same in every run.
+  with_scheme("--answer-time 30h", () => {
+    enter_drivers()
+    _ = output_of(request("Jago", "2027-01-08 14:00-15:00"))
+    move_clock(elapsed)
+    check_all_or_nothing(command, reads: ["sheet 2027-01-08"], ignored_files: overtaken)
   })
 }
