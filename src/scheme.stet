@@ -16,6 +16,40 @@ pub type Scheme {
   pub readonly rides: List<Ride> = [],
   pub readonly post: Post = Post.new(),
 }
+  // Whoever is offered or booked for a ride has the seats and the wheelchair room for it.
+  claim every ride in @rides {
+    if ride.status is :offered(name, _) | :booked(name) {
+      @drivers.get(name) is some(driver)
+        and ride.request.needs.seats <= driver.vehicle.seats
+        and ride.request.needs.wheelchairs <= driver.vehicle.wheelchairs
+    }
+  },
+    "a ride's driver is unknown, or doesn't have room for it"
+
+  // They have no other ride at that time, whether it's on offer, booked or over.
+  // allow(slow-guard): only rides still to come are compared with the rest.
+  claim every index, ride in @rides {
+    if ride.status is :offered(name, _) | :booked(name) {
+      every other_index, other in @rides {
+        other.request.hours.end <= ride.request.hours.start
+          or ride.request.hours.end <= other.request.hours.start
+          or other_index == index
+          or not (other.status is :offered(holder, _) | :booked(holder) | :over(holder)
+            and holder == name)
+      }
+    }
+  },
+    "a driver has two rides at once"
+
+  // An offer lies within the driver's free hours, and ends by the pickup.
+  claim every ride in @rides {
+    if ride.status is :offered(name, deadline) {
+      deadline <= ride.request.hours.start
+        and @drivers.get(name) is some(driver)
+        and driver.free.covers(ride.request.hours)
+    }
+  },
+    "an offer is outside its driver's free hours, or outlasts the pickup"
 
 pub Scheme is Json { is_saved = true }
 
