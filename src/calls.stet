@@ -42,10 +42,12 @@ pub fn calls_needed(scheme: Scheme, now: Moment) -> List<Call> {
 // Returns the drivers who could be assigned the ride and haven't refused it, least mileage first.
 pub fn worth_ringing(scheme: Scheme, index: Size, today: Date) -> List<Name> {
   ride = scheme.rides[index]
+  during = scheme.rides.filter(other => other.request.hours.overlaps(ride.request.hours))
+  booked = Set.of(during.filter_map(other => other.driver()))
   names = scheme.drivers.keys().filter(name => {
     scheme.drivers[name].has_room_for(ride.request.needs)
       and ride.passes.get(name) is not some(:declined)
-      and scheme.booking_during(name, ride.request.hours) is none
+      and not booked.has(name)
   })
 
   names.sorted().sorted_by(name => scheme.drivers[name].recent_miles(today))

@@ -1,7 +1,7 @@
 // The volunteers, and what their vehicles can carry.
 import json { Json }
 import time { Date }
-import ./spans { Hours }
+import ./spans { Hours, Span }
 
 // A driver's short name is also the name of their outbox, so it has to suit a folder.
 pub type Name = Text
@@ -60,4 +60,8 @@ pub fn Driver.recent_miles(self, today: Date) -> Int {
 
 pub fn Driver.has_room_for(self, needs: Room) -> Bool {
   needs.seats <= @vehicle.seats and needs.wheelchairs <= @vehicle.wheelchairs
+}
+
+pub fn Driver.can_drive(self, hours: Span, needs: Room) -> Bool {
+  @has_room_for(needs) and @free.covers(hours)
 }

@@ -115,21 +115,18 @@ fn call_entry(scheme: Scheme, call: Call, now: Moment) -> Text {
     entry += "  There's no driver worth ringing. Tell the passenger.\n"
   }
 
+  committed = scheme.committed_during(request.hours)
   for name in names {
-    entry += "  Try {contact(scheme, name)}: {standing(scheme, ride, name)}\n"
+    entry += "  Try {contact(scheme, name)}: {standing(scheme, ride, name, committed)}\n"
   }
 
   entry
 }
 
 // Says why a driver who is worth ringing hasn't got the ride already.
-fn standing(scheme: Scheme, ride: Ride, name: Name) -> Str {
+fn standing(scheme: Scheme, ride: Ride, name: Name, committed: Set<Name>) -> Str {
   if ride.is_offered_to(name) { return "has the offer" }
   if ride.passes.has(name) { return "didn't answer" }
   if not scheme.drivers[name].free.covers(ride.request.hours) { return "not listed as free" }
-  if scheme.is_committed(name, ride.request.hours) {
-    "has another offer at that time"
-  } else {
-    "not asked"
-  }
+  if committed.has(name) { "has another offer at that time" } else { "not asked" }
 }

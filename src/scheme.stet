@@ -125,7 +125,7 @@ fn Scheme.replace_driver(edit self, name: Name, driver: Driver) {
   @refuse_if_booked(name, ride => not driver.has_room_for(ride.request.needs))
   for index in 0..@rides.size {
     request = @rides[index].request
-    still_suits = driver.has_room_for(request.needs) and driver.free.covers(request.hours)
+    still_suits = driver.can_drive(request.hours, request.needs)
     if @rides[index].is_offered_to(name) and not still_suits { @withdraw(index) }
   }
 
@@ -159,22 +159,27 @@ pub fn Scheme.in_time_order(self, is_wanted: fn(Ride) -> Bool) -> List<Size> {
   indexes.sorted_by(index => @rides[index].request.hours.start)
 }
 
-pub fn Scheme.is_committed(self, name: Name, hours: Span) -> Bool {
-  @rides.any(ride => ride.request.hours.overlaps(hours) and ride.holder() == name)
-}
+// Returns the drivers who have an offer or a ride in those hours.
+pub fn Scheme.committed_during(self, hours: Span) -> Set<Name> {
+  var names = Set<Name>()
+  for ride in @rides {
+    if ride.request.hours.overlaps(hours) and ride.holder() is some(name) { names.add(name) }
+  }
 
-fn Scheme.suits(self, name: Name, driver: Driver, ride: Ride) -> Bool {
-  driver.has_room_for(ride.request.needs)
-    and not ride.passes.has(name)
-    and driver.free.covers(ride.request.hours)
-    and not @is_committed(name, ride.request.hours)
+  names
 }
 
 // Returns the suitable driver with the least recent mileage. A tie goes to the first by name.
 fn Scheme.next_to_ask(self, ride: Ride, today: Date) -> Name? {
+  committed = @committed_during(ride.request.hours)
   var best: (Int, Name)? = none
   for name, driver in @drivers {
-    if not @suits(name, driver, ride) { continue }
+    if committed.has(name)
+        or ride.passes.has(name)
+        or not driver.can_drive(ride.request.hours, ride.request.needs) {
+      continue
+    }
+
     rank = (driver.recent_miles(today), name)
     if best is some(leader) and leader <= rank { continue }
     best = rank
@@ -293,7 +298,7 @@ pub fn Scheme.assign(edit self, index: Size, name: Name) {
 }
 
 // Returns the index of a ride that the driver has agreed to in those hours.
-pub fn Scheme.booking_during(self, name: Name, hours: Span) -> Size? {
+fn Scheme.booking_during(self, name: Name, hours: Span) -> Size? {
   @rides.find_where(ride => ride.request.hours.overlaps(hours) and ride.driver() == name)
 }
 
