@@ -29,6 +29,12 @@ pub data Call { ride: Size, reason: Reason }
 
 // Returns the calls to make, earliest pickup first.
 pub fn calls_needed(scheme: Scheme, now: Moment) -> List<Call> {
+  // No ride is forgotten.
+  claim every index, ride in scheme.rides {
+    ride.status is :cancelled | :offered(_, _) | :booked(_) | :over(_)
+      or result.any(call => call.ride == index)
+  }
+
   var calls = List<Call>()
   for index in 0..scheme.rides.size {
     if reason_to_call(scheme, index, now) is some(reason) {

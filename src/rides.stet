@@ -32,10 +32,17 @@ pub fn Ride.holder(self) -> Name? {
 
 // Returns the driver who has agreed to this ride.
 pub fn Ride.driver(self) -> Name? {
+  claim if @status is :booked(name) | :over(name) { result == name } else { result is none }
+
   match @status {
     :booked(driver) | :over(driver) => driver
     :waiting | :offered(_, _) | :cancelled => none
   }
+}
+
+// Returns the driver who has this ride on offer.
+pub fn Ride.asked(self) -> Name? {
+  if @status is :offered(driver, _) { driver } else { none }
 }
 
 pub fn Ride.is_offered_to(self, name: Name) -> Bool {

@@ -51,7 +51,37 @@ pub type Scheme {
   },
     "an offer is outside its driver's free hours, or outlasts the pickup"
 
+  // No ride is removed, and what was asked for never changes.
+  claim every method { keeps_requests((old self).rides, @rides) }
+
+  // Only these four give a ride a driver or take one away, and each says below when it does.
+  claim every method except [accept, assign, decline, cancel] {
+    keeps_drivers((old self).rides, @rides)
+  }
+
+  // Only `offer` asks a driver, and it asks the one that `next_to_ask` names.
+  claim every method except [offer, catch_up] { asks_nobody_new((old self).rides, @rides) }
+
 pub Scheme is Json { is_saved = true }
+
+spec fn keeps_requests(was: [Ride], now: [Ride]) -> Bool {
+  was.size <= now.size and every index, ride in was { now[index].request == ride.request }
+}
+
+spec fn keeps_drivers(was: [Ride], now: [Ride]) -> Bool {
+  every index, ride in now { ride.driver() == was.get(index)?.driver() }
+}
+
+spec fn asks_nobody_new(was: [Ride], now: [Ride]) -> Bool {
+  every index, ride in now {
+    ride.asked() is none or ride.asked() == was.get(index)?.asked()
+  }
+}
+
+spec fn keeps_other_drivers(was: [Ride], now: [Ride], changed: Int) -> Bool {
+  now.size == was.size
+    and every index, ride in now { index == changed or ride.driver() == was[index].driver() }
+}
 
 // Why a change wasn't made.
 pub type Refusal =
@@ -161,6 +191,11 @@ pub fn Scheme.in_time_order(self, is_wanted: fn(Ride) -> Bool) -> List<Size> {
 
 // Returns the drivers who have an offer or a ride in those hours.
 pub fn Scheme.committed_during(self, hours: Span) -> Set<Name> {
+  claim every name: Name {
+    result.has(name)
+      == any ride in @rides { ride.holder() == name and ride.request.hours.overlaps(hours) }
+  }
+
   var names = Set<Name>()
   for ride in @rides {
     if ride.request.hours.overlaps(hours) and ride.holder() is some(name) { names.add(name) }
@@ -169,11 +204,43 @@ pub fn Scheme.committed_during(self, hours: Span) -> Set<Name> {
   names
 }
 
+spec fn Scheme.is_suitable(self, name: Name, ride: Ride) -> Bool {
+  driver = @drivers.get(name) else return false
+  ride.request.needs.seats <= driver.vehicle.seats
+    and ride.request.needs.wheelchairs <= driver.vehicle.wheelchairs
+    and driver.free.covers(ride.request.hours)
+    and not ride.passes.has(name)
+    and every other in @rides {
+      not (other.holder() == name and other.request.hours.overlaps(ride.request.hours))
+    }
+}
+
 // Returns the suitable driver with the least recent mileage. A tie goes to the first by name.
 fn Scheme.next_to_ask(self, ride: Ride, today: Date) -> Name? {
+  claim if result is some(chosen) { @is_suitable(chosen, ride) }
+  claim every name, driver in @drivers {
+    if @is_suitable(name, ride) {
+      result is some(chosen)
+        and @drivers.get(chosen) is some(first)
+        and first.recent_miles(today) <= driver.recent_miles(today)
+    }
+  }
+
   committed = @committed_during(ride.request.hours)
   var best: (Int, Name)? = none
   for name, driver in @drivers {
+    invariant if best is some(leader) {
+      @is_suitable(leader.1, ride)
+        and @drivers.get(leader.1) is some(first)
+        and first.recent_miles(today) == leader.0
+    }
+
+    invariant every seen, other in @drivers {
+      if not _rest.has(seen) and @is_suitable(seen, ride) {
+        best is some(leader) and leader.0 <= other.recent_miles(today)
+      }
+    }
+
     if committed.has(name)
         or ride.passes.has(name)
         or not driver.can_drive(ride.request.hours, ride.request.needs) {
@@ -191,6 +258,17 @@ fn Scheme.next_to_ask(self, ride: Ride, today: Date) -> Name? {
 // The deadline runs from now, and not from when the last offer ran out. So however long the
 // computer was idle, nobody's turn passes without their being asked.
 fn Scheme.offer(edit self, index: Size, now: Moment) {
+  spec was = old @rides[index]
+  claim if was.status is :waiting and now < was.request.hours.start {
+    @rides[index].asked() == (old self).next_to_ask(was, date_of(now))
+  } else {
+    identical(self, old self)
+  }
+
+  claim every other, ride in @rides {
+    other == index or ride.asked() == (old @rides)[other].asked()
+  }
+
   ride = @rides[index]
   pickup = ride.request.hours.start
   if ride.status is not :waiting or pickup <= now { return }
@@ -240,6 +318,15 @@ pub fn Scheme.catch_up(edit self, now: Moment) {
 
 // Accepting twice is the same as accepting once.
 pub fn Scheme.accept(edit self, index: Size, name: Name, now: Moment) {
+  // It takes an open offer to this very driver, and an answer before the deadline.
+  claim succeeds
+    == (@drivers.has(name)
+      and old @rides.get(index) is some(was)
+      and (was.driver() == name
+        or (was.status is :offered(asked, deadline) and asked == name and now < deadline)))
+  claim if succeeds { @rides[index].driver() == name } else { identical(self, old self) }
+  claim keeps_other_drivers(old @rides, @rides, index)
+
   _ = @driver(name)
   ride = @ride(index)
   match ride.status {
@@ -258,6 +345,12 @@ pub fn Scheme.accept(edit self, index: Size, name: Name, now: Moment) {
 // Turns down an offer, or gives back a booking. A refusal that comes after its offer has run out
 // only notes that there's no use in ringing that driver.
 pub fn Scheme.decline(edit self, index: Size, name: Name) {
+  // Nobody's refusal takes a ride from another driver, or gives one to anybody.
+  claim every at, was in old @rides {
+    @rides[at].driver()
+      == if succeeds and at == index and was.driver() == name { none } else { was.driver() }
+  }
+
   _ = @driver(name)
   ride = @ride(index)
   if ride.holder() == name {
@@ -273,6 +366,14 @@ pub fn Scheme.decline(edit self, index: Size, name: Name) {
 
 // Books a driver who has said yes on the phone, whatever their free hours and place in line.
 pub fn Scheme.assign(edit self, index: Size, name: Name) {
+  // It never takes a ride from another driver.
+  claim if succeeds {
+    (old @rides)[index].driver() is none or (old @rides)[index].driver() == name
+  }
+
+  claim if succeeds { @rides[index].driver() == name } else { identical(self, old self) }
+  claim keeps_other_drivers(old @rides, @rides, index)
+
   request = copy @ride(index).request
   has_room = @driver(name).has_room_for(request.needs)
   match @rides[index].status {
@@ -303,6 +404,10 @@ fn Scheme.booking_during(self, name: Name, hours: Span) -> Size? {
 }
 
 pub fn Scheme.cancel(edit self, index: Size) {
+  claim succeeds == (index < @rides.size)
+  claim if succeeds { @rides[index].status is :cancelled }
+  claim keeps_other_drivers(old @rides, @rides, index)
+
   if @ride(index).holder() is some(name) { @post.tell(name, index, :cancelled) }
   @rides[index].status = :cancelled
 }
