@@ -24,6 +24,8 @@ pub Ride is Json
 
 // Returns the driver whose time this ride takes up. An open offer counts, since it may be accepted.
 pub fn Ride.holder(self) -> Name? {
+  claim result == (@driver() else @asked())
+
   match @status {
     :offered(driver, _) | :booked(driver) | :over(driver) => driver
     :waiting | :cancelled => none

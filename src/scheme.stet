@@ -16,6 +16,8 @@ pub type Scheme {
   pub readonly rides: List<Ride> = [],
   pub readonly post: Post = Post.new(),
 }
+  claim @answer_time >= 1s, "the answer time is under a second"
+
   // Whoever is offered or booked for a ride has the seats and the wheelchair room for it.
   claim every ride in @rides {
     if ride.status is :offered(name, _) | :booked(name) {
@@ -308,6 +310,10 @@ fn Scheme.close_if_overdue(edit self, index: Size, now: Moment) {
 // Does all that has fallen due. Overdue offers are closed first, as that frees their drivers. Then
 // the most urgent ride has the first pick.
 pub fn Scheme.catch_up(edit self, now: Moment) {
+  claim every ride in @rides {
+    if ride.status is :offered(_, deadline) { now < deadline }
+  }
+
   for index in 0..@rides.size {
     @extend_if_unsent(index, now)
     @close_if_overdue(index, now)

@@ -6,7 +6,11 @@ pub data Span { start: Moment, end: Moment } where start < end
 
 pub Span is Json
 
-pub fn Span.overlaps(self, other: Span) -> Bool { @start < other.end and other.start < @end }
+pub fn Span.overlaps(self, other: Span) -> Bool {
+  claim result == (max(@start, other.start) < min(@end, other.end))
+
+  @start < other.end and other.start < @end
+}
 
 // The times at which a driver is free. The spans are in order, and no two of them touch.
 pub type Hours { pub readonly spans: List<Span> = [] }

@@ -28,6 +28,10 @@ pub fn set_up(path: Path, scheme: Scheme) {
 // Runs one command while all others wait, and returns what it has to print. The caller prints that
 // after the lock is gone, so that a pager can't hold up the other coordinators.
 pub fn take_turn<E>(path: Path, command: fn(edit Scheme, Moment) -> Text fails E) -> Outcome {
+  // The state and the clock are only read once the lock has been taken.
+  claim before load(_) { io.Folder.lock returned _ }
+  claim before Clock.now() { io.Folder.lock returned _ }
+
   folder = io.Folder.open_to_edit(path) catch io.Error { reason: :missing, .. } {
     fail Problem.not_set_up
   }
@@ -51,6 +55,8 @@ pub fn take_turn<E>(path: Path, command: fn(edit Scheme, Moment) -> Text fails E
 // Saves the scheme, and only then writes the messages that it owes. It fails if the scheme isn't
 // saved. One driver's broken outbox mustn't stop the rest, so it returns any later trouble instead.
 fn commit(folder: io.Folder, edit scheme: Scheme, edit saved: Scheme) -> List<io.Error> {
+  claim before deliver(_, told, _) { last save_if_changed(scheme: told) returned _ }
+
   save_if_changed(folder, scheme, edit saved)
 
   var sent = Set<Int>(), delays = List<io.Error>()
