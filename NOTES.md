@@ -20,3 +20,30 @@
 5. No ride is forgotten. Until it is cancelled, it has a driver, is on offer or is on the call list.
 6. A crash or a second command at the same moment loses nothing that was reported as done, and no
    driver is told something that wasn't saved.
+
+## Other rules
+- A driver is suitable if their free hours cover the whole ride, they have the room, they have no
+  overlapping offer or booking, and they haven't declined that ride or let its offer run out.
+- A tie in mileage goes to the first by name. Miles entered later don't move an open offer.
+- Entering miles for a day replaces that day's figure. A future day is refused.
+- When several rides need a driver, the earliest pickup has the first pick.
+- One ride may start as another ends. No travel time is added between them.
+- A wheelchair passenger takes no seat. A companion needs `--seats 1` as well.
+- An offer runs out at its deadline exactly. An acceptance is timed when it gets the lock.
+- The next driver's time starts when they are asked, however long ago the last offer ran out.
+- A driver's time doesn't run while their offer can't be written. The ride is on the call list then.
+- Every command tries driverless rides again, until their pickup time.
+- The call list also has rides still on offer within 24 hours of the pickup, missed rides until they
+  are cancelled or assigned, and messages that can't be written.
+- A driver can decline a ride that they accepted, until its hours are over. It then goes on in turn.
+- `assign` ignores free hours and earlier refusals, and withdraws any offers in its way.
+- Taking hours back or changing a vehicle withdraws the offers that no longer suit. It's refused if a
+  booking would no longer suit.
+- A request is refused if its hours have passed, or if the same passenger already has an overlapping
+  ride from the same place. To change a ride, cancel it and enter it again.
+- Hours that pass midnight are written as 22:00-01:00+1. They can't start or end in the hour that
+  the clocks skip or repeat. `--days` and `--weeks` each go up to a year.
+- Only the booked driver is told the passenger's name and phone number.
+- A message that is overtaken before it's written is dropped. After a crash, one may be written twice.
+- An outbox has to be a real folder. Symbolic links inside the scheme's folder aren't followed.
+- The computer's clock is trusted. Putting it back doesn't reopen an offer, or a ride that's over.
