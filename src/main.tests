@@ -222,6 +222,43 @@ test "each driver's outbox tells them what happened, once" with scenarios {
   })
 }
 
+// A scheme as the first version saved it, with every kind of status and message. Don't bring it up
+// to date: villages still have files like it.
+const sample_bytes: [u8] = embed "samples/scheme.json"
+
+fn sample_scheme() -> Str { sample_bytes.utf8() else panic("the sample is text") }
+
+test "a scheme that the first version saved is still read" with scenarios {
+  with_scheme(() => {
+    write_file("village/scheme.json", sample_scheme())
+    expect output_of("sheet 2027-01-05").contains("ann (01)")
+    expect output_of("sheet 2027-01-08") == """
+      Day sheet for Friday 2027-01-08
+      Ride  Time         Passenger    Journey        Needs                 Driver
+      2     10:00-11:00  Kerra (072)  Paul to Hayle  1 seat, 1 wheelchair  bob (02)
+      3     14:00-15:00  Lowen (073)  Paul to Truro  1 seat                offered to ann until Wed 2027-01-06 12:00
+      4     16:00-17:00  Mabyn (074)  Paul to Truro  2 seats               NO DRIVER
+      5     18:00-19:00  Nance (075)  Paul to Truro  1 seat                cancelled
+
+      """
+    expect output_of("driver ann") == """
+      ann, 01, 3 seats
+      Drove 12 miles on 2027-01-05
+      Free Fri 2027-01-08 09:00-12:00
+      Free Fri 2027-01-08 13:00-17:00
+
+      """
+
+    // The offer hadn't been written, so its time starts afresh, in a new message.
+    expect outbox("ann") == [
+      "00000018-ride-4-expired.txt", "00000019-ride-5-withdrawn.txt", "00000021-ride-3-offer.txt",
+    ]
+    expect outbox("bob") == [
+      "00000015-ride-2-booked.txt", "00000016-ride-3-declined.txt", "00000020-ride-5-cancelled.txt",
+    ]
+  })
+}
+
 test "a broken outbox delays only its own messages" with scenarios {
   with_open_offer(() => {
     write_file("village/outbox/bob", "in the way")
