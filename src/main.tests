@@ -259,6 +259,29 @@ test "a scheme that the first version saved is still read" with scenarios {
   })
 }
 
+// Each row changes one piece of the sample.
+table Damage        | good: Str           | bad: Str            | complaint: Str {
+  unordered_hours   | "08T13:00"          | "08T08:00"          | "out of order, or touch"
+  touching_hours    | "08T13:00"          | "08T12:00"          | "out of order, or touch"
+  no_answer_time    | "14400"             | "0"                 | "under a second"
+  no_room           | `{"booked": "bob"}` | `{"booked": "ann"}` | "doesn't have room"
+  offer_when_busy   | "08T13:00"          | "08T14:30"          | "outside its driver's free hours"
+  two_rides_at_once | "05T11:00"          | "08T14:30"          | "two rides at once"
+}
+
+test "a saved scheme that breaks a rule is reported and left alone" with scenarios {
+  damage = each(Damage.all)
+  with_scheme(() => {
+    expect sample_scheme().count(damage.good) == 1
+    damaged = sample_scheme().replace(damage.good, damage.bad)
+    write_file("village/scheme.json", damaged)
+    ran = run_command("calls")
+    expect ran.exit_code == 3 and ran.stderr.contains(damage.complaint)
+    expect read_file("village/scheme.json") == damaged
+    expect outbox("ann").is_empty() and outbox("bob").is_empty()
+  })
+}
+
 test "a broken outbox delays only its own messages" with scenarios {
   with_open_offer(() => {
     write_file("village/outbox/bob", "in the way")

@@ -12,22 +12,67 @@ pub fn Span.overlaps(self, other: Span) -> Bool {
   @start < other.end and other.start < @end
 }
 
-// The times at which a driver is free. The spans are in order, and no two of them touch.
+pub spec fn Span.has(self, moment: Moment) -> Bool { @start <= moment < @end }
+
+// The times at which a driver is free.
 pub type Hours { pub readonly spans: List<Span> = [] }
+  // The spans are in order, and no two of them touch.
+  claim every index in 1..@spans.size { @spans[index - 1].end < @spans[index].start },
+    "a driver's free hours are out of order, or touch"
 
 pub Hours is Json
 
-pub fn Hours.none_yet() -> Hours { Hours {} }
+pub spec fn Hours.has(self, moment: Moment) -> Bool {
+  any span in @spans { span.has(moment) }
+}
+
+// Hours only compares neighbours, so that reading a scheme stays quick. The rest follows from that.
+proof fn all_are_apart(spans: [Span]) {
+  require every index in 1..spans.size { spans[index - 1].end < spans[index].start }
+  claim every later in 0..spans.size {
+    every earlier in 0..later { spans[earlier].end < spans[later].start }
+  }
+
+  if spans.size > 1 { all_are_apart(spans[..spans.size - 1]) }
+}
+
+pub fn Hours.none_yet() -> Hours {
+  claim result.spans.is_empty()
+
+  Hours {}
+}
 
 pub fn Hours.covers(self, wanted: Span) -> Bool {
+  claim result == every moment: Moment {
+    if wanted.has(moment) { @has(moment) }
+  }
+
+  proof all_are_apart(@spans)
+
+  // If a span starts the wanted time and falls short, the driver isn't free just as it ends.
+  prove every span in @spans { not @has(span.end) }
+  prove wanted.has(wanted.start)
+  prove every span in @spans {
+    if span.has(wanted.start) and span.end < wanted.end { wanted.has(span.end) }
+  }
+
   @spans.any(span => span.start <= wanted.start and wanted.end <= span.end)
 }
 
 pub fn Hours.add(edit self, added: Span) {
+  claim every moment: Moment {
+    @has(moment) == ((old self).has(moment) or added.has(moment))
+  }
+
+  proof all_are_apart(@spans)
   first = @spans.partition_point(span => span.end < added.start)
   after = @spans.partition_point(span => span.start <= added.end)
   var start = added.start, end = added.end
-  for touched in @spans[first..after] {
+  for done, touched in @spans[first..after] {
+    invariant start == if done == 0 { added.start } else { min(added.start, @spans[first].start) }
+    invariant end
+      == if done == 0 { added.end } else { max(added.end, @spans[first + done - 1].end) }
+
     start = min(start, touched.start)
     end = max(end, touched.end)
   }
@@ -37,8 +82,19 @@ pub fn Hours.add(edit self, added: Span) {
 }
 
 pub fn Hours.remove(edit self, removed: Span) {
+  claim every moment: Moment {
+    @has(moment) == ((old self).has(moment) and not removed.has(moment))
+  }
+
   var kept = List<Span>()
-  for span in @spans {
+  for done, span in @spans {
+    invariant every index in 1..kept.size { kept[index - 1].end < kept[index].start }
+    invariant kept.is_empty() or (done > 0 and kept[kept.size - 1].end <= @spans[done - 1].end)
+    invariant every moment: Moment {
+      kept.any(piece => piece.has(moment))
+        == (@spans[..done].any(whole => whole.has(moment)) and not removed.has(moment))
+    }
+
     if span.start < removed.start {
       kept.push(Span { start: span.start, end: min(span.end, removed.start) })
     }
