@@ -50,6 +50,15 @@ pub Driver is Json
 pub fn is_recent(date: Date, today: Date) -> Bool { 0 <= time.days_between(date, today) < 28 }
 
 pub fn Driver.recent_miles(self, today: Date) -> Int {
+  // It's all the miles of the 28 days that end today, and no others.
+  claim result == @miles_by_day.entry_list().sum(entry => {
+    if today.day_number() - 27 <= entry.key.day_number() <= today.day_number() {
+      Int(entry.value)
+    } else {
+      0
+    }
+  })
+
   var total = 0
   for date, miles in @miles_by_day {
     if is_recent(date, today) { total += miles }

@@ -10,10 +10,15 @@ fn on_empty_machine(scene: fn()) {
   scenarios.run(main, autostart: false, settings: ["RIDES_DIR=village"], scene)
 }
 
+// `move_clock` drops any fraction of a millisecond, which would leave the clock just short.
+fn move_clock_to(moment: Str) {
+  move_clock((time.parse(moment) else panic("it's a valid time")) - Clock.now() + 1ms)
+}
+
 // The scene begins at 08:00 on Wednesday 2027-01-06.
 fn with_scheme(options: Str = "", scene: fn()) {
   on_empty_machine(() => {
-    move_clock((time.parse("2027-01-06T08:00:00Z") else panic("it's a valid time")) - Clock.now())
+    move_clock_to("2027-01-06T08:00:00Z")
     _ = output_of("init {options}")
     scene()
   })
@@ -167,6 +172,31 @@ test "any command moves an overdue offer on, even one that is refused" with scen
     _ = run_command(command)
     move_clock(1h)
     expect output_of("sheet 2027-01-08").contains("offered to bob until Wed 2027-01-06 17:00")
+  })
+}
+
+test "miles stop counting against a driver at the UK's midnight, 28 days on" with scenarios {
+  (driven, now, first, second) = each(
+    ("2027-01-06", "2027-02-02T23:59:00Z", "bob", "ann"),
+    ("2027-01-06", "2027-02-03T00:00:00Z", "ann", "bob"),
+    // The clocks go forward in between, so midnight is at 23:00 UTC.
+    ("2027-03-10", "2027-04-06T22:59:00Z", "bob", "ann"),
+    ("2027-03-10", "2027-04-06T23:00:00Z", "ann", "bob"),
+  )
+
+  with_scheme(() => {
+    enter_drivers()
+    move_clock_to("{driven}T12:00:00Z")
+    _ = output_of("miles ann {driven} 100")
+    move_clock(24h)
+    _ = output_of("miles bob {time.date(Clock.now())} 10")
+    for name in ["ann", "bob"] { _ = output_of("free {name} 2027-05-01 09:00-17:00") }
+
+    move_clock_to(now)
+    expect output_of(request("Jago", "2027-05-01 14:00-15:00")).contains("offered to {first}")
+    _ = output_of(request("Kerra", "2027-05-02 14:00-15:00"))
+    to_ring = output_of("calls").lines().filter(line => line.contains("Try"))
+    expect to_ring.map(line => line.words().get(1)) == [first, second]
   })
 }
 

@@ -64,6 +64,15 @@ pub type Scheme {
   // Only `offer` asks a driver, and it asks the one that `next_to_ask` names.
   claim every method except [offer, catch_up] { asks_nobody_new((old self).rides, @rides) }
 
+  // Miles and free hours only change when a coordinator enters them. `replace_driver` is private,
+  // and the methods that call it answer for what they pass.
+  claim every method except [set_miles, replace_driver] {
+    keeps_miles((old self).drivers, @drivers)
+  }
+  claim every method except [mark_free, mark_busy, replace_driver] {
+    keeps_free_hours((old self).drivers, @drivers)
+  }
+
 pub Scheme is Json { is_saved = true }
 
 spec fn keeps_requests(was: [Ride], now: [Ride]) -> Bool {
@@ -83,6 +92,20 @@ spec fn asks_nobody_new(was: [Ride], now: [Ride]) -> Bool {
 spec fn keeps_other_drivers(was: [Ride], now: [Ride], changed: Int) -> Bool {
   now.size == was.size
     and every index, ride in now { index == changed or ride.driver() == was[index].driver() }
+}
+
+spec fn keeps_other_entries(was: Map<Name, Driver>, now: Map<Name, Driver>, changed: Name) -> Bool {
+  every name: Name { name == changed or identical(now.get(name), was.get(name)) }
+}
+
+spec fn keeps_miles(was: Map<Name, Driver>, now: Map<Name, Driver>) -> Bool {
+  every name, driver in was {
+    now.get(name) is some(same) and identical(same.miles_by_day, driver.miles_by_day)
+  }
+}
+
+spec fn keeps_free_hours(was: Map<Name, Driver>, now: Map<Name, Driver>) -> Bool {
+  every name, driver in was { now.get(name) is some(same) and same.free == driver.free }
 }
 
 // Why a change wasn't made.
@@ -123,6 +146,16 @@ pub fn Scheme.change_driver(edit self, name: Name, phone: Line, vehicle: Room) {
 
 // Replaces any figure for that day, so a mistake can be corrected, and a repeat does no harm.
 pub fn Scheme.set_miles(edit self, name: Name, date: Date, miles: Miles, today: Date) {
+  claim succeeds == (@drivers.has(name) and date.day_number() <= today.day_number())
+  claim if succeeds {
+    every day: Date {
+      @drivers[name].miles_by_day.get(day)
+        == if day == date { miles } else { (old @drivers)[name].miles_by_day.get(day) }
+    }
+  }
+
+  claim keeps_other_entries(old @drivers, @drivers, name)
+
   var driver = copy @driver(name)
   if date.is_after(today) { fail Refusal.miles_in_future }
   driver.miles_by_day[date] = miles
@@ -130,14 +163,52 @@ pub fn Scheme.set_miles(edit self, name: Name, date: Date, miles: Miles, today: 
 }
 
 pub fn Scheme.mark_free(edit self, name: Name, spans: [Span]) {
+  claim succeeds == @drivers.has(name)
+  claim if succeeds {
+    every moment: Moment {
+      @drivers[name].free.has(moment)
+        == ((old @drivers)[name].free.has(moment) or spans.any(span => span.has(moment)))
+    }
+  }
+
+  claim keeps_other_entries(old @drivers, @drivers, name)
+
   var driver = copy @driver(name)
-  for span in spans { driver.free.add(span) }
+  for done, span in spans {
+    invariant every moment: Moment {
+      driver.free.has(moment)
+        == (@drivers[name].free.has(moment) or spans[..done].any(added => added.has(moment)))
+    }
+
+    driver.free.add(span)
+  }
+
   @replace_driver(name, driver)
 }
 
 pub fn Scheme.mark_busy(edit self, name: Name, spans: [Span]) {
+  claim succeeds
+    == (@drivers.has(name) and not any ride in old @rides {
+      ride.is_booked_with(name) and spans.any(span => ride.request.hours.overlaps(span))
+    })
+
+  claim if succeeds {
+    every moment: Moment {
+      @drivers[name].free.has(moment)
+        == ((old @drivers)[name].free.has(moment) and not spans.any(span => span.has(moment)))
+    }
+  }
+
+  claim keeps_other_entries(old @drivers, @drivers, name)
+
   var driver = copy @driver(name)
-  for span in spans {
+  for done, span in spans {
+    invariant every moment: Moment {
+      driver.free.has(moment)
+        == (@drivers[name].free.has(moment)
+          and not spans[..done].any(removed => removed.has(moment)))
+    }
+
     @refuse_if_booked(name, ride => ride.request.hours.overlaps(span))
     driver.free.remove(span)
   }
