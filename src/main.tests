@@ -290,13 +290,22 @@ test "a scheme that the first version saved is still read" with scenarios {
 }
 
 // Each row changes one piece of the sample.
-table Damage        | good: Str           | bad: Str            | complaint: Str {
-  unordered_hours   | "08T13:00"          | "08T08:00"          | "out of order, or touch"
-  touching_hours    | "08T13:00"          | "08T12:00"          | "out of order, or touch"
-  no_answer_time    | "14400"             | "0"                 | "under a second"
-  no_room           | `{"booked": "bob"}` | `{"booked": "ann"}` | "doesn't have room"
-  offer_when_busy   | "08T13:00"          | "08T14:30"          | "outside its driver's free hours"
-  two_rides_at_once | "05T11:00"          | "08T14:30"          | "two rides at once"
+table Damage          | good: Str             | bad: Str              | complaint: Str {
+  unordered_hours     | "08T13:00"            | "08T08:00"            | "out of order, or touch"
+  touching_hours      | "08T13:00"            | "08T12:00"            | "out of order, or touch"
+  no_answer_time      | "14400"               | "0"                   | "under a second"
+  no_room             | `{"booked": "bob"}`   | `{"booked": "ann"}`   | "doesn't have room"
+  offer_when_busy     | "08T13:00"            | "08T14:30"            | "outside its driver's free hours"
+  two_rides_at_once   | "05T11:00"            | "08T14:30"            | "two rides at once"
+  unknown_past_driver | `{"over": "ann"}`     | `{"over": "zed"}`     | "past ride's driver is unknown"
+  unknown_reader      | `15, "driver": "bob"` | `15, "driver": "zed"` | "unknown ride or driver"
+  unknown_ride        | `"ride": 1,`          | `"ride": 5,`          | "unknown ride or driver"
+  unknown_both        | `"bob", "ride": 1,`   | `"zed", "ride": 77,`  | "unknown ride or driver"
+  others_booking      | `15, "driver": "bob"` | `15, "driver": "ann"` | "isn't so"
+  others_offer        | `17, "driver": "ann"` | `17, "driver": "bob"` | "isn't so"
+  false_cancelling    | `"news": "booked"`    | `"news": "cancelled"` | "isn't so"
+  repeated_number     | `"number": 16`        | `"number": 15`        | "wrongly numbered"
+  number_to_come      | `"last_number": 20`   | `"last_number": 19`   | "wrongly numbered"
 }
 
 test "a saved scheme that breaks a rule is reported and left alone" with scenarios {

@@ -53,6 +53,27 @@ pub type Scheme {
   },
     "an offer is outside its driver's free hours, or outlasts the pickup"
 
+  // A ride that's over keeps its driver, who is named on the day sheet.
+  claim every ride in @rides {
+    if ride.status is :over(name) { @drivers.has(name) }
+  },
+    "a past ride's driver is unknown"
+
+  claim every message in @post.unsent {
+    message.ride < @rides.size and @drivers.has(message.driver)
+  },
+    "a message names an unknown ride or driver"
+
+  // Whatever a driver is about to be told is true. So only a ride's own driver gets its booking.
+  claim every message in @post.unsent {
+    @rides.get(message.ride) is some(ride) and match message.news {
+      :offer(deadline) => ride.status == :offered(message.driver, deadline)
+      :booked => ride.driver() == message.driver
+      :declined | :expired | :withdrawn | :cancelled => ride.holder() != message.driver
+    }
+  },
+    "a message says something that isn't so"
+
   // No ride is removed, and what was asked for never changes.
   claim every method { keeps_requests((old self).rides, @rides) }
 
