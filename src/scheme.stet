@@ -82,8 +82,10 @@ pub type Scheme {
     keeps_drivers((old self).rides, @rides)
   }
 
-  // Only `offer` asks a driver, and it asks the one that `next_to_ask` names.
-  claim every method except [offer, catch_up] { asks_nobody_new((old self).rides, @rides) }
+  // Only `catch_up` and its two helpers ask a driver, and it says below whom it asks.
+  claim every method except [catch_up, offer_all_waiting, offer] {
+    asks_nobody_new((old self).rides, @rides)
+  }
 
   // Miles and free hours only change when a coordinator enters them. `replace_driver` is private,
   // and the methods that call it answer for what they pass.
@@ -275,8 +277,24 @@ pub fn Scheme.add_ride(edit self, request: Request, now: Moment) -> Size {
 
 // Returns the indexes of the wanted rides, earliest pickup first.
 pub fn Scheme.in_time_order(self, is_wanted: fn(Ride) -> Bool) -> List<Size> {
+  claim every index in result { index < @rides.size and is_wanted(@rides[index]) }
+  claim every index, ride in @rides {
+    if is_wanted(ride) { result.has(index) }
+  }
+
+  claim every later in 0..result.size {
+    every earlier in 0..later {
+      result[earlier] != result[later]
+        and @rides[result[earlier]].request.hours.start <= @rides[result[later]].request.hours.start
+    }
+  }
+
   var indexes = List<Size>()
   for index, ride in @rides {
+    invariant every later in 0..indexes.size {
+      indexes[later] < index and every earlier in 0..later { indexes[earlier] != indexes[later] }
+    }
+
     if is_wanted(ride) { indexes.push(index) }
   }
 
@@ -298,15 +316,19 @@ pub fn Scheme.committed_during(self, hours: Span) -> Set<Name> {
   names
 }
 
-spec fn Scheme.is_suitable(self, name: Name, ride: Ride) -> Bool {
+// The driver could take the ride, if they had no other.
+spec fn Scheme.is_able(self, name: Name, ride: Ride) -> Bool {
   driver = @drivers.get(name) else return false
   ride.request.needs.seats <= driver.vehicle.seats
     and ride.request.needs.wheelchairs <= driver.vehicle.wheelchairs
     and driver.free.covers(ride.request.hours)
     and not ride.passes.has(name)
-    and every other in @rides {
-      not (other.holder() == name and other.request.hours.overlaps(ride.request.hours))
-    }
+}
+
+spec fn Scheme.is_suitable(self, name: Name, ride: Ride) -> Bool {
+  @is_able(name, ride) and every other in @rides {
+    not (other.holder() == name and other.request.hours.overlaps(ride.request.hours))
+  }
 }
 
 // Returns the suitable driver with the least recent mileage. A tie goes to the first by name.
@@ -359,9 +381,9 @@ fn Scheme.offer(edit self, index: Size, now: Moment) {
     identical(self, old self)
   }
 
-  claim every other, ride in @rides {
-    other == index or ride.asked() == (old @rides)[other].asked()
-  }
+  claim every other, ride in @rides { other == index or identical(ride, (old @rides)[other]) }
+  claim is_at_most_offered(was, @rides[index], now)
+  claim identical(@drivers, old @drivers) and @rides.size == (old @rides).size
 
   ride = @rides[index]
   pickup = ride.request.hours.start
@@ -399,19 +421,137 @@ fn Scheme.close_if_overdue(edit self, index: Size, now: Moment) {
   }
 }
 
+// Nothing is left to do at this moment: no offer is overdue, and no ride that still needs a driver
+// has one who could be asked.
+pub spec fn Scheme.is_caught_up(self, now: Moment) -> Bool {
+  every ride in @rides {
+    match ride.status {
+      :offered(_, deadline) => now < deadline
+      :waiting => ride.request.hours.start <= now
+        or every name, _ in @drivers { not @is_suitable(name, ride) }
+      :booked(_) => now < ride.request.hours.end
+      :over(_) | :cancelled => true
+    }
+  }
+}
+
+// An offer is only taken from a driver once its time is up, and nobody else loses their turn.
+spec fn closes_only_overdue(was: Ride, ride: Ride, now: Moment) -> Bool {
+  if was.status is :offered(name, deadline) and ride.asked() != name {
+    deadline <= now and every other: Name {
+      ride.passes.has(other) == (other == name or was.passes.has(other))
+    }
+  } else {
+    identical(ride.passes, was.passes)
+  }
+}
+
+// The driver holds a ride that clashes with this one, and had the better right to them: either they
+// held it already in `was`, or its pickup is no later.
+spec fn Scheme.is_taken_first(self, name: Name, index: Int, was: [Ride]) -> Bool {
+  any at, other in @rides {
+    at != index
+      and other.holder() == name
+      and other.request.hours.overlaps(@rides[index].request.hours)
+      and (was.get(at)?.holder() == name
+        or other.request.hours.start <= @rides[index].request.hours.start)
+  }
+}
+
+// Whoever could drive this ride, and has driven less than the driver who was asked, was taken first
+// by another ride. If nobody was asked, that goes for all who could drive it.
+spec fn Scheme.skips_nobody(self, index: Int, was: [Ride], today: Date) -> Bool {
+  ride = @rides.get(index) else return true
+  every name, driver in @drivers {
+    not @is_able(name, ride)
+      or (ride.asked() is some(chosen)
+        and @drivers.get(chosen) is some(first)
+        and first.recent_miles(today) <= driver.recent_miles(today))
+      or @is_taken_first(name, index, was)
+  }
+}
+
 // Does all that has fallen due. Overdue offers are closed first, as that frees their drivers. Then
 // the most urgent ride has the first pick.
 pub fn Scheme.catch_up(edit self, now: Moment) {
+  spec was = old @rides
   claim every ride in @rides {
     if ride.status is :offered(_, deadline) { now < deadline }
   }
+
+  claim @is_caught_up(now)
+  claim @rides.size == was.size
+    and every index, ride in @rides { closes_only_overdue(was[index], ride, now) }
+
+  // Each new offer goes to a driver who can take it, least recent mileage first.
+  claim every index, ride in @rides {
+    if ride.asked() is some(name) and was[index].asked() != name {
+      @is_able(name, ride) and @skips_nobody(index, was, date_of(now))
+    }
+  }
+
+  // A ride never goes without because a later one had the first pick.
+  claim every index, ride in @rides {
+    if ride.status is :waiting and now < ride.request.hours.start {
+      @skips_nobody(index, was, date_of(now))
+    }
+  }
+
+  @close_all_overdue(now)
+  @offer_all_waiting(now)
+}
+
+fn Scheme.close_all_overdue(edit self, now: Moment) {
+  spec was = old @rides
+  claim @rides.size == was.size
+    and every index, ride in @rides { closes_only_overdue(was[index], ride, now) }
+  claim every ride in @rides { not is_overdue(ride, now) }
 
   for index in 0..@rides.size {
     @extend_if_unsent(index, now)
     @close_if_overdue(index, now)
   }
+}
 
-  for index in @in_time_order(ride => ride.status is :waiting) { @offer(index, now) }
+spec fn is_overdue(ride: Ride, now: Moment) -> Bool {
+  (ride.status is :offered(_, deadline) and deadline <= now)
+    or (ride.status is :booked(_) and ride.request.hours.end <= now)
+}
+
+// All that happened to the ride, if anything, is that it was waiting and is now on offer.
+spec fn is_at_most_offered(was: Ride, ride: Ride, now: Moment) -> Bool {
+  identical(ride.passes, was.passes)
+    and ride.request == was.request
+    and (ride.status == was.status
+      or (was.status is :waiting and ride.status is :offered(_, deadline) and now < deadline))
+}
+
+spec fn Scheme.had_its_pick(self, index: Int, was: [Ride], now: Moment) -> Bool {
+  ride = @rides.get(index) else return true
+  if ride.request.hours.start <= now { return ride.status is :waiting }
+  (ride.asked() is none or (ride.asked() is some(name) and @is_able(name, ride)))
+    and @skips_nobody(index, was, date_of(now))
+}
+
+fn Scheme.offer_all_waiting(edit self, now: Moment) {
+  spec was = old @rides
+  claim identical(@drivers, old @drivers)
+  claim @rides.size == was.size
+    and every index, ride in @rides { is_at_most_offered(was[index], ride, now) }
+  claim every index, ride in was {
+    if ride.status is :waiting { @had_its_pick(index, was, now) }
+  }
+
+  queue = @in_time_order(ride => ride.status is :waiting)
+  for done, index in queue {
+    invariant identical(@drivers, old @drivers)
+    invariant @rides.size == was.size
+      and every at, ride in @rides { is_at_most_offered(was[at], ride, now) }
+    invariant every at, ride in @rides { ride.status == was[at].status or queue[..done].has(at) }
+    invariant every at in queue[..done] { @had_its_pick(at, was, now) }
+
+    @offer(index, now)
+  }
 }
 
 // Accepting twice is the same as accepting once.
