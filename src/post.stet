@@ -34,6 +34,11 @@ pub fn Post.tell(edit self, driver: Name, ride: Size, news: News) {
   claim @unsent
     == (old @unsent).filter(message => not (message.ride == ride and message.driver == driver))
       + [Message { number: @last_number, driver, ride, news }]
+  claim every name: Name {
+    every index: Size {
+      @owes(name, index) == ((old self).owes(name, index) or (name == driver and index == ride))
+    }
+  }
 
   proof all_are_in_order(@unsent)
   @unsent.retain(message => not (message.ride == ride and message.driver == driver))
@@ -42,6 +47,8 @@ pub fn Post.tell(edit self, driver: Name, ride: Size, news: News) {
 }
 
 pub fn Post.owes(self, driver: Name, ride: Size) -> Bool {
+  claim result == any message in @unsent { message.driver == driver and message.ride == ride }
+
   @unsent.any(message => message.ride == ride and message.driver == driver)
 }
 

@@ -3,7 +3,7 @@ import json { Json }
 import time { Date }
 import ./drivers { Driver, Line, Miles, Name, Room }
 import ./post { Post }
-import ./rides { Request, Ride }
+import ./rides { Pass, Request, Ride }
 import ./spans { Span }
 import ./uk_time { date_of }
 
@@ -87,6 +87,20 @@ pub type Scheme {
     asks_nobody_new((old self).rides, @rides)
   }
 
+  // Only `cancel` calls a ride off, and nothing brings one back.
+  claim every method except [cancel] { keeps_cancellations((old self).rides, @rides) }
+
+  // A driver only loses their turn by declining, or when `catch_up` finds their offer overdue.
+  claim every method except [decline, catch_up, close_all_overdue, close_if_overdue] {
+    keeps_passes((old self).rides, @rides)
+  }
+
+  // Whoever gains or loses a ride, or whose offer becomes a booking, is owed a message about it.
+  claim every method { tells_of_changes(old self, self) }
+
+  // They're owed one until it has been sent, though later news may take its place.
+  claim every method except [mark_sent] { keeps_owing((old self).post, @post) }
+
   // Miles and free hours only change when a coordinator enters them. `replace_driver` is private,
   // and the methods that call it answer for what they pass.
   claim every method except [set_miles, replace_driver] {
@@ -109,6 +123,41 @@ spec fn keeps_drivers(was: [Ride], now: [Ride]) -> Bool {
 spec fn asks_nobody_new(was: [Ride], now: [Ride]) -> Bool {
   every index, ride in now {
     ride.asked() is none or ride.asked() == was.get(index)?.asked()
+  }
+}
+
+spec fn keeps_cancellations(was: [Ride], now: [Ride]) -> Bool {
+  every index, ride in now {
+    (ride.status is :cancelled) == (was.get(index)?.status is some(:cancelled))
+  }
+}
+
+spec fn keeps_passes(was: [Ride], now: [Ride]) -> Bool {
+  every index, ride in now {
+    if was.get(index) is some(earlier) {
+      identical(ride.passes, earlier.passes)
+    } else {
+      ride.passes.is_empty()
+    }
+  }
+}
+
+spec fn tells_of_changes(was: Scheme, now: Scheme) -> Bool {
+  every index, ride in now.rides {
+    earlier = was.rides.get(index)
+    every name: Name {
+      ((ride.asked() == name) == (earlier?.asked() == name)
+          and (ride.driver() == name) == (earlier?.driver() == name))
+        or now.post.owes(name, index)
+    }
+  }
+}
+
+spec fn keeps_owing(was: Post, now: Post) -> Bool {
+  every name: Name {
+    every index: Size {
+      if was.owes(name, index) { now.owes(name, index) }
+    }
   }
 }
 
@@ -266,6 +315,12 @@ fn Scheme.withdraw(edit self, index: Size) {
 
 // Returns the new ride's index.
 pub fn Scheme.add_ride(edit self, request: Request, now: Moment) -> Size {
+  claim succeeds
+    == (now < request.hours.end and not (old @rides).any(ride => ride.is_same_journey(request)))
+  claim if succeeds {
+    result == (old @rides).size and @rides.get(result) is some(ride) and ride.request == request
+  }
+
   if request.hours.end <= now { fail Refusal.in_the_past }
   if @rides.find_where(ride => ride.is_same_journey(request)) is some(index) {
     fail Refusal.already_entered(index)
@@ -583,6 +638,23 @@ pub fn Scheme.accept(edit self, index: Size, name: Name, now: Moment) {
 // Turns down an offer, or gives back a booking. A refusal that comes after its offer has run out
 // only notes that there's no use in ringing that driver.
 pub fn Scheme.decline(edit self, index: Size, name: Name) {
+  claim succeeds
+    == (@drivers.has(name)
+      and old @rides.get(index) is some(was)
+      and if was.holder() == name { was.status is not :over(_) } else { was.passes.has(name) })
+
+  // It costs nobody else their turn.
+  claim every at, was in old @rides {
+    every other: Name {
+      @rides[at].passes.get(other)
+        == if succeeds and at == index and other == name {
+          Pass.declined
+        } else {
+          was.passes.get(other)
+        }
+    }
+  }
+
   // Nobody's refusal takes a ride from another driver, or gives one to anybody.
   claim every at, was in old @rides {
     @rides[at].driver()
@@ -604,6 +676,16 @@ pub fn Scheme.decline(edit self, index: Size, name: Name) {
 
 // Books a driver who has said yes on the phone, whatever their free hours and place in line.
 pub fn Scheme.assign(edit self, index: Size, name: Name) {
+  // Any driver who has the room, and hasn't agreed to another ride then, can have a driverless one.
+  claim if @drivers.get(name) is some(driver)
+      and old @rides.get(index) is some(was)
+      and was.status is :waiting | :offered(_, _) {
+    succeeds
+      == (driver.has_room_for(was.request.needs) and every other in old @rides {
+        not (other.driver() == name and other.request.hours.overlaps(was.request.hours))
+      })
+  }
+
   // It never takes a ride from another driver.
   claim if succeeds {
     (old @rides)[index].driver() is none or (old @rides)[index].driver() == name
@@ -643,6 +725,10 @@ fn Scheme.booking_during(self, name: Name, hours: Span) -> Size? {
 
 pub fn Scheme.cancel(edit self, index: Size) {
   claim succeeds == (index < @rides.size)
+  claim every at, was in old @rides {
+    (@rides[at].status is :cancelled) == (at == index or was.status is :cancelled)
+  }
+
   claim if succeeds { @rides[index].status is :cancelled }
   claim keeps_other_drivers(old @rides, @rides, index)
 
