@@ -1,8 +1,8 @@
-// The scheme's folder. Commands take turns at it, by an flock on the folder itself, which the
-// kernel releases if a command dies.
+// What a command reads from the scheme's folder and writes to it, and in what order.
 import io
 import json
 import ./letters
+import ./locked { LockedFolder }
 import ./post { Message }
 import ./scheme { Scheme }
 
@@ -15,8 +15,13 @@ pub type Problem = not_set_up | already_set_up | damaged(json.Error)
 pub data Outcome { output: Text, delays: List<io.Error> = [] }
 
 pub fn set_up(path: Path, scheme: Scheme) {
-  folder = io.Folder.open_or_create(path)
-  _lock = folder.lock()
+  // An existing scheme is never replaced, as the look and the save are under the same lock.
+  claim io.Folder.lock.calls.size <= 1
+  claim before save(_, _) {
+    last LockedFolder.exists(_, name) returned false and name == state_file
+  }
+
+  folder = LockedFolder.open(path, create: true)
   if folder.exists(state_file) {
     folder.sync()  // The run that set it up may have been killed before its own sync.
     fail Problem.already_set_up
@@ -32,11 +37,12 @@ pub fn take_turn<E>(path: Path, command: fn(edit Scheme, Moment) -> Text fails E
   claim before load(_) { io.Folder.lock returned _ }
   claim before Clock.now() { io.Folder.lock returned _ }
 
-  folder = io.Folder.open_to_edit(path) catch io.Error { reason: :missing, .. } {
+  // It's only taken once, so the lock that the save is under has been held since the load.
+  claim io.Folder.lock.calls.size <= 1
+
+  folder = LockedFolder.open(path) catch io.Error { reason: :missing, .. } {
     fail Problem.not_set_up
   }
-
-  _lock = folder.lock()
 
   // The clock is read under the lock, so time spent waiting for it counts toward deadlines.
   now = Clock.now()
@@ -54,7 +60,7 @@ pub fn take_turn<E>(path: Path, command: fn(edit Scheme, Moment) -> Text fails E
 
 // Saves the scheme, and only then writes the messages that it owes. It fails if the scheme isn't
 // saved. One driver's broken outbox mustn't stop the rest, so it returns any later trouble instead.
-fn commit(folder: io.Folder, edit scheme: Scheme, edit saved: Scheme) -> List<io.Error> {
+fn commit(folder: LockedFolder, edit scheme: Scheme, edit saved: Scheme) -> List<io.Error> {
   claim before deliver(_, told, _) { last save_if_changed(scheme: told) returned _ }
 
   save_if_changed(folder, scheme, edit saved)
@@ -74,19 +80,19 @@ fn commit(folder: io.Folder, edit scheme: Scheme, edit saved: Scheme) -> List<io
   delays
 }
 
-fn deliver(folder: io.Folder, scheme: Scheme, message: Message) {
+fn deliver(folder: LockedFolder, scheme: Scheme, message: Message) {
   outbox = "outbox/{message.driver}"
   folder.make_folders(outbox)
   folder.save("{outbox}/{letters.file_name(message)}", letters.letter(scheme, message))
 }
 
-fn save_if_changed(folder: io.Folder, scheme: Scheme, edit saved: Scheme) {
+fn save_if_changed(folder: LockedFolder, scheme: Scheme, edit saved: Scheme) {
   if scheme == saved { return }
   save(folder, scheme)
   saved = scheme
 }
 
-fn load(folder: io.Folder) -> Scheme {
+fn load(folder: LockedFolder) -> Scheme {
   contents = folder.read(state_file) catch io.Error { reason: :missing, .. } {
     fail Problem.not_set_up
   }
@@ -97,4 +103,4 @@ fn load(folder: io.Folder) -> Scheme {
   json.decode_saved<Scheme>(contents) catch e { fail Problem.damaged(e) }
 }
 
-fn save(folder: io.Folder, scheme: Scheme) { folder.save(state_file, json.encode(scheme)) }
+fn save(folder: LockedFolder, scheme: Scheme) { folder.save(state_file, json.encode(scheme)) }
