@@ -5,6 +5,7 @@ import settings
 import system
 import unix { ProcessControl }
 import ./commands { Command }
+import ./locked
 import ./scheme { Refusal, Scheme }
 import ./store
 import ./uk_time { BadTime }
@@ -22,7 +23,24 @@ const bad_usage: u8 = 2
 const file_trouble: u8 = 3
 const done_with_trouble: u8 = 4
 
+// Every command first catches up, to the time that it read under the lock.
+claim before commands.run(_, scheme, now) {
+  scheme.is_caught_up(now) and last Clock.now() returned clock and clock == now
+}
+
+// The claims in store cover all that's written, since there's no way round them.
+claim never uses locked.LockedFolder.save except [store.save, store.deliver]
+claim never uses store.deliver except [store.commit]
+claim never uses store.commit except [store.take_turn]
+claim never uses store.save except [store.set_up, store.save_if_changed]
+claim never uses Scheme.mark_sent except [store.commit]
+
 fn run(folder: Path, command: Command) -> store.Outcome {
+  // A command is only reported as done once it has been saved.
+  claim if succeeds {
+    after commands.run(_, _, _) returned _ { store.commit returned _ }
+  }
+
   if command is :init(setup) {
     store.set_up(folder, Scheme.new(setup.answer_time))
     return store.Outcome { output: "The scheme is set up.\n" }

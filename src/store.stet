@@ -30,6 +30,11 @@ pub fn set_up(path: Path, scheme: Scheme) {
   save(folder, scheme)
 }
 
+spec fn has_been_on_disk(scheme: Scheme) -> Bool {
+  (any load(_) returned loaded { identical(loaded, scheme) })
+    or any save(_, written) returned _ { identical(written, scheme) }
+}
+
 // Runs one command while all others wait, and returns what it has to print. The caller prints that
 // after the lock is gone, so that a pager can't hold up the other coordinators.
 pub fn take_turn<E>(path: Path, command: fn(edit Scheme, Moment) -> Text fails E) -> Outcome {
@@ -39,6 +44,13 @@ pub fn take_turn<E>(path: Path, command: fn(edit Scheme, Moment) -> Text fails E
 
   // It's only taken once, so the lock that the save is under has been held since the load.
   claim io.Folder.lock.calls.size <= 1
+
+  // The clock is read once, and all that had fallen due by then is done in what's saved.
+  claim Clock.now.calls.size <= 1
+  claim before commit(_, scheme, _) { last Clock.now() returned now and scheme.is_caught_up(now) }
+
+  // A save is only skipped for a scheme that this command has read from the file or written to it.
+  claim before save_if_changed(_, _, saved) { has_been_on_disk(saved) }
 
   folder = LockedFolder.open(path) catch io.Error { reason: :missing, .. } {
     fail Problem.not_set_up
@@ -62,6 +74,19 @@ pub fn take_turn<E>(path: Path, command: fn(edit Scheme, Moment) -> Text fails E
 // saved. One driver's broken outbox mustn't stop the rest, so it returns any later trouble instead.
 fn commit(folder: LockedFolder, edit scheme: Scheme, edit saved: Scheme) -> List<io.Error> {
   claim before deliver(_, told, _) { last save_if_changed(scheme: told) returned _ }
+  claim if succeeds {
+    any save_if_changed(_, kept, _) returned _ { identical(kept, old scheme) }
+  }
+
+  claim identical(scheme.rides, (old scheme).rides)
+    and identical(scheme.drivers, (old scheme).drivers)
+
+  // A message is only crossed off once it has been written.
+  claim before Scheme.mark_sent(_, numbers) {
+    every number in numbers {
+      any deliver(_, _, message) returned _ { message.number == number }
+    }
+  }
 
   save_if_changed(folder, scheme, edit saved)
 
@@ -87,6 +112,10 @@ fn deliver(folder: LockedFolder, scheme: Scheme, message: Message) {
 }
 
 fn save_if_changed(folder: LockedFolder, scheme: Scheme, edit saved: Scheme) {
+  claim if succeeds {
+    scheme == old saved or any save(_, written) returned _ { identical(written, scheme) }
+  }
+
   if scheme == saved { return }
   save(folder, scheme)
   saved = scheme
