@@ -45,3 +45,19 @@ pub fn letter(scheme: Scheme, message: Message) -> Text {
 
     """
 }
+
+// Unless it's a booking, a letter is the same in any two schemes that agree on the journey and on
+// the driver's own phone. So it says nothing of this passenger, or of any other.
+pub proof fn only_a_booking_names_the_passenger(a: Scheme, b: Scheme, message: Message) {
+  require message.news is not :booked
+  require a.rides.get(message.ride) is some(ours)
+    and b.rides.get(message.ride) is some(theirs)
+    and ours.request.hours == theirs.request.hours
+    and ours.request.from == theirs.request.from
+    and ours.request.to == theirs.request.to
+    and ours.request.needs == theirs.request.needs
+  require a.drivers.has(message.driver) and b.drivers.has(message.driver)
+  require a.drivers[message.driver].phone == b.drivers[message.driver].phone
+
+  claim letter(a, message) == letter(b, message)
+}

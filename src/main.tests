@@ -289,6 +289,28 @@ test "a scheme that the first version saved is still read" with scenarios {
   })
 }
 
+test "of all the kinds of letter, only a booking names a passenger" with scenarios {
+  with_scheme(() => {
+    write_file("village/scheme.json", sample_scheme())
+    _ = output_of("expire")
+
+    // Passengers' numbers are 071 to 075.
+    secrets = ["Jago", "Kerra", "Lowen", "Mabyn", "Nance", "07"]
+    expect outbox("ann").size + outbox("bob").size == 6
+    for driver in ["ann", "bob"] {
+      for name in outbox(driver) {
+        letter = read_file("village/outbox/{driver}/{name}") else panic("it was just listed")
+        told = secrets.filter(secret => letter.contains(secret))
+        if name == "00000015-ride-2-booked.txt" {
+          expect told == ["Kerra", "07"] and letter.contains("(072)")
+        } else {
+          expect told.is_empty()
+        }
+      }
+    }
+  })
+}
+
 // Each row changes one piece of the sample.
 table Damage          | good: Str             | bad: Str              | complaint: Str {
   unordered_hours     | "08T13:00"            | "08T08:00"            | "out of order, or touch"

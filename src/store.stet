@@ -106,6 +106,17 @@ fn commit(folder: LockedFolder, edit scheme: Scheme, edit saved: Scheme) -> List
 }
 
 fn deliver(folder: LockedFolder, scheme: Scheme, message: Message) {
+  // A booking only goes to the ride's own driver.
+  proved require if message.news is :booked {
+    scheme.rides.get(message.ride)?.driver() == message.driver
+  }
+
+  // Nothing but that message's letter is written, and only in its driver's outbox.
+  claim before LockedFolder.save(_, name, contents) {
+    name == "outbox/{message.driver}/{letters.file_name(message)}"
+      and contents == letters.letter(scheme, message).bytes
+  }
+
   outbox = "outbox/{message.driver}"
   folder.make_folders(outbox)
   folder.save("{outbox}/{letters.file_name(message)}", letters.letter(scheme, message))
