@@ -506,3 +506,50 @@ test "whatever fails, a change and its messages happen completely or not at all"
     check_all_or_nothing(command, reads: ["sheet 2027-01-08"], ignored_files: overtaken)
   })
 }
+
+test "whatever fails, what's entered and the offers it moves are kept completely or not at all"
+    with scenarios {
+  set_time_limit(120s)
+  (command, shows, asked) = each(
+    // These two make an offer.
+    (request("Kerra", "2027-01-08 14:30-16:00"), "calls", "ann bob"),
+    ("free cat 2027-01-08 09:00-17:00", "driver cat", "cat ann"),
+    // These two withdraw ann's offer, and make one to bob.
+    ("busy ann 2027-01-08 14:00-15:00", "driver ann", "bob"),
+    ("change-driver ann --seats 0", "driver ann", "bob"),
+    ("add-driver dan --phone 04 --seats 3", "drivers", "ann"),
+    ("miles ann 2027-01-06 12", "drivers", "ann"),
+  )
+
+  // As above, every offer lasts until its pickup. Only cat has the room for ride 2.
+  with_scheme("--answer-time 100h", () => {
+    enter_drivers()
+    _ = output_of("add-driver cat --phone 03 --seats 3 --wheelchairs 1")
+    _ = output_of(request("Jago", "2027-01-08 14:00-15:00"))
+    _ = output_of(request("Lowen", "2027-01-08 10:00-11:00", "--wheelchairs 1"))
+    check_all_or_nothing(command, reads: ["sheet 2027-01-08", shows])
+
+    offers =
+      output_of("sheet 2027-01-08").lines().filter_map(line => line.cut_text("offered to ").1)
+    expect offers.map(offer => offer.cut(' ').0).join(" ") == asked
+  })
+}
+
+test "whatever fails, a scheme is set up completely or not at all" with scenarios {
+  folder = each("village", "new/inner/village")
+  on_empty_machine(() => check_all_or_nothing("--dir {folder} init", reads: [
+    "--dir {folder} drivers",
+  ]))
+}
+
+test "of two commands that set up a scheme at once, only one does" with scenarios {
+  on_empty_machine(() => check_concurrent("init --answer-time 1h", "init --answer-time 2h"))
+}
+
+test "a command that races with setting up finds a whole scheme or none" with scenarios {
+  (first, second) = each(
+    ("init", "add-driver ann --phone 01 --seats 3"),
+    ("add-driver ann --phone 01 --seats 3", "init"),
+  )
+  on_empty_machine(() => check_concurrent(first, second, reads: ["drivers"]))
+}
