@@ -1,6 +1,6 @@
 // Compares the scheme with a plain model, which thinks in whole hours and calls none of its code.
 import ./drivers { Name, Room }
-import ./examples { at, between, car, one_seat, one_wheelchair, request_for, scheme_of, van }
+import ./examples { at, between, car, request_for, scheme_of, van }
 import ./post { News }
 import ./rides { Status }
 import ./scheme { Scheme }
@@ -8,21 +8,41 @@ import ./uk_time { date_of }
 
 type Who = ann | bob | cat
 type Few = Int where 0 <= it <= 3
+type Places = Int where 0 <= it <= 2
 data Slot { start: Few, extra: Few }
+data Load { seats: Places, wheelchairs: Places }
+data Vehicle { seats: Few, wheelchairs: Places }
+
+// The rides lie around the midnight that begins day 2. Miles stop being recent at that midnight and
+// the one before it.
+table Day            | number: Int {
+  recent_until_day_0 | -27
+  recent_until_day_1 | -26
+  recent_until_day_2 | -25
+  day_0              | 0
+  day_2              | 2
+}
+
+table Beginning    | hour: Int {
+  over_a_day_ahead | 20
+  that_morning     | 36
+  that_evening     | 44
+  near_midnight    | 47
+}
 
 type Step =
-  | request(Slot, needs_wheelchair: Bool)
+  | request(Slot, Load)
   | wait(Few)
   | accept(Few, Who)
   | decline(Few, Who)
   | assign(Few, Who)
   | cancel(Few)
-  | set_miles(Who, Few)
-  | set_vehicle(Who, is_van: Bool)
+  | set_miles(Who, Day, Few)
+  | set_vehicle(Who, Vehicle)
   | free(Who, Slot)
   | busy(Who, Slot)
 
-fn Slot.first(self) -> Int { 10 + 2 * @start }
+fn Slot.first(self) -> Int { 46 + 2 * @start }
 fn Slot.after(self) -> Int { @first() + 1 + @extra }
 
 fn Slot.hours(self) -> Set<Int> {
@@ -31,11 +51,20 @@ fn Slot.hours(self) -> Set<Int> {
   hours
 }
 
-data Volunteer { miles: Int, is_van: Bool, busy: Set<Int> = Set() }
+fn Vehicle.fits(self, load: Load) -> Bool {
+  @seats >= load.seats and @wheelchairs >= load.wheelchairs
+}
+
+data Volunteer { miles: Map<Int, Int>, vehicle: Vehicle, busy: Set<Int> = Set() }
+
+fn volunteer_with(room: Room, miles: Int) -> Volunteer {
+  vehicle = Vehicle { seats: room.seats, wheelchairs: room.wheelchairs }
+  Volunteer { miles: Map.of_pairs([(0, miles)]), vehicle }
+}
 
 data Trip {
   slot: Slot,
-  needs_wheelchair: Bool,
+  load: Load,
   asked: Who? = none,
   deadline: Int = 0,
   driver: Who? = none,
@@ -43,11 +72,24 @@ data Trip {
   passed: Set<Who> = Set(),
 }
 
-data Model { now: Int = 0, volunteers: Map<Who, Volunteer>, trips: List<Trip> = [] }
+data Model { now: Int, volunteers: Map<Who, Volunteer>, trips: List<Trip> = [] }
+
+fn Model.today(self) -> Int { @now / 24 }
+
+fn Model.recent_miles(self, who: Who) -> Int {
+  var total = 0
+  for days_ago in 0..28 {
+    total += @volunteers[who].miles.get(@today() - days_ago) else 0
+  }
+
+  total
+}
+
+fn Model.least_miles_first(self) -> List<Who> { Who.all.sorted_by(who => @recent_miles(who)) }
 
 fn Model.can_be_asked(self, who: Who, trip: Trip) -> Bool {
   volunteer = @volunteers[who]
-  (volunteer.is_van or not trip.needs_wheelchair) and not volunteer.busy.has_any(trip.slot.hours())
+  volunteer.vehicle.fits(trip.load) and not volunteer.busy.has_any(trip.slot.hours())
 }
 
 fn Model.catch_up(edit self) {
@@ -63,7 +105,7 @@ fn Model.catch_up(edit self) {
     if @trips[i].asked is some(who) and not @can_be_asked(who, @trips[i]) { @trips[i].asked = none }
   }
 
-  for hour in @now + 1..20 {
+  for hour in @now + 1..60 {
     for i in 0..@trips.size {
       trip = @trips[i]
       if trip.slot.first() != hour
@@ -73,7 +115,7 @@ fn Model.catch_up(edit self) {
       }
 
       during = @trips.filter(other => other.slot.hours().has_any(trip.slot.hours()))
-      line = Who.all.sorted_by(who => @volunteers[who].miles).filter(who => {
+      line = @least_miles_first().filter(who => {
         @can_be_asked(who, trip)
           and not trip.passed.has(who)
           and not during.any(other => other.asked == who or other.driver == who)
@@ -93,9 +135,9 @@ fn Model.apply(edit self, step: Step) -> Bool {
 
   now = @now
   match step {
-    :request(slot, needs_wheelchair) => {
+    :request(slot, load) => {
       if slot.after() <= now { return false }
-      @trips.push(Trip { slot, needs_wheelchair })
+      @trips.push(Trip { slot, load })
     }
     :wait(hours) => @now += hours * hours
     :accept(i, who) => {
@@ -113,9 +155,7 @@ fn Model.apply(edit self, step: Step) -> Bool {
       trip = copy @trips[i]
       hours = trip.slot.hours()
       if trip.driver is some(driver) { return driver == who and now < trip.slot.after() }
-      if trip.is_cancelled or (trip.needs_wheelchair and not @volunteers[who].is_van) {
-        return false
-      }
+      if trip.is_cancelled or not @volunteers[who].vehicle.fits(trip.load) { return false }
 
       if @trips.any(other => other.driver == who and other.slot.hours().has_any(hours)) {
         return false
@@ -128,10 +168,13 @@ fn Model.apply(edit self, step: Step) -> Bool {
       @trips[i] = Trip { ..trip, asked: none, driver: who }
     }
     :cancel(i) => @trips[i] = Trip { ..@trips[i], asked: none, driver: none, is_cancelled: true }
-    :set_miles(who, miles) => @volunteers[who].miles = miles
-    :set_vehicle(who, is_van) => {
-      if not is_van and @bookings(who).any(trip => trip.needs_wheelchair) { return false }
-      @volunteers[who].is_van = is_van
+    :set_miles(who, day, miles) => {
+      if day.number > @today() { return false }
+      @volunteers[who].miles[day.number] = miles
+    }
+    :set_vehicle(who, vehicle) => {
+      if not @bookings(who).all(trip => vehicle.fits(trip.load)) { return false }
+      @volunteers[who].vehicle = vehicle
     }
     :free(who, slot) => @volunteers[who].busy.retain(hour => not slot.hours().has(hour))
     :busy(who, slot) => {
@@ -158,8 +201,8 @@ fn Trip.status(self, now: Int) -> Status {
 
 fn take_step(edit scheme: Scheme, step: Step, now: Moment) {
   match step {
-    :request(slot, needs_wheelchair) => {
-      needs = if needs_wheelchair { one_wheelchair } else { one_seat }
+    :request(slot, load) => {
+      needs = Room { seats: u8(load.seats), wheelchairs: u8(load.wheelchairs) }
       hours = between(slot.first(), slot.after())
       _ = scheme.add_ride(request_for("passenger {scheme.rides.size}", hours, needs), now)
     }
@@ -168,9 +211,12 @@ fn take_step(edit scheme: Scheme, step: Step, now: Moment) {
     :decline(i, who) => scheme.decline(i, who.name)
     :assign(i, who) => scheme.assign(i, who.name)
     :cancel(i) => scheme.cancel(i)
-    :set_miles(who, miles) => scheme.set_miles(who.name, date_of(at(0)), u16(miles), date_of(now))
-    :set_vehicle(who, is_van) =>
-      scheme.change_driver(who.name, "01", if is_van { van } else { car })
+    :set_miles(who, day, miles) =>
+      scheme.set_miles(who.name, date_of(at(24 * day.number)), u16(miles), date_of(now))
+    :set_vehicle(who, vehicle) => {
+      room = Room { seats: u8(vehicle.seats), wheelchairs: u8(vehicle.wheelchairs) }
+      scheme.change_driver(who.name, "01", room)
+    }
     :free(who, slot) => scheme.mark_free(who.name, [between(slot.first(), slot.after())])
     :busy(who, slot) => scheme.mark_busy(who.name, [between(slot.first(), slot.after())])
   }
@@ -186,23 +232,27 @@ fn belief(name: Name, latest: News?) -> Status? {
 }
 
 test "the scheme and the drivers' outboxes agree with a plain model" (
-  opening: [(Slot, Bool); 3],
+  beginning: Beginning,
+  earlier_miles: [(Who, Day, Few); 3],
+  first_rides: [(Slot, Load); 3],
   steps: List<Step>,
 ) {
-  var scheme = scheme_of([("cat", van, 1), ("bob", van, 2), ("ann", car, 1)])
+  minibus = Room { seats: 2, wheelchairs: 2 }
+  var scheme = scheme_of([("cat", van, 1), ("bob", minibus, 2), ("ann", car, 1)])
   var model = Model {
+    now: beginning.hour,
     volunteers: Map.of_pairs([
-      (Who.ann, Volunteer { miles: 1, is_van: false }),
-      (Who.bob, Volunteer { miles: 2, is_van: true }),
-      (Who.cat, Volunteer { miles: 1, is_van: true }),
+      (Who.ann, volunteer_with(car, 1)),
+      (Who.bob, volunteer_with(minibus, 2)),
+      (Who.cat, volunteer_with(van, 1)),
     ]),
   }
 
   var latest = Map<(Name, Int), News>()
+  opening = earlier_miles.map(((who, day, miles)) => Step.set_miles(who, day, miles))
+    + first_rides.map(((slot, load)) => Step.request(slot, load))
 
-  // All the rides are on the first day, so the steps stop well before any miles cease to be recent.
-  for step in opening.map(((slot, wheelchair)) => Step.request(slot, wheelchair)) + steps {
-    if model.now > 24 { break }
+  for step in opening + steps {
     is_allowed = model.apply(step)
     model.catch_up()
 
