@@ -2,6 +2,7 @@
 import ./drivers { Name, Room }
 import ./examples { at, between, car, request_for, scheme_of, van }
 import ./post { News }
+import ./reports { call_list }
 import ./rides { Status }
 import ./scheme { Scheme }
 import ./uk_time { date_of }
@@ -41,6 +42,7 @@ type Step =
   | set_vehicle(Who, Vehicle)
   | free(Who, Slot)
   | busy(Who, Slot)
+  | set_outbox(Who, is_broken: Bool)
 
 fn Slot.first(self) -> Int { 46 + 2 * @start }
 fn Slot.after(self) -> Int { @first() + 1 + @extra }
@@ -55,7 +57,12 @@ fn Vehicle.fits(self, load: Load) -> Bool {
   @seats >= load.seats and @wheelchairs >= load.wheelchairs
 }
 
-data Volunteer { miles: Map<Int, Int>, vehicle: Vehicle, busy: Set<Int> = Set() }
+data Volunteer {
+  miles: Map<Int, Int>,
+  vehicle: Vehicle,
+  busy: Set<Int> = Set(),
+  has_broken_outbox: Bool = false,
+}
 
 fn volunteer_with(room: Room, miles: Int) -> Volunteer {
   vehicle = Vehicle { seats: room.seats, wheelchairs: room.wheelchairs }
@@ -67,9 +74,11 @@ data Trip {
   load: Load,
   asked: Who? = none,
   deadline: Int = 0,
+  is_offer_written: Bool = false,
   driver: Who? = none,
   is_cancelled: Bool = false,
   passed: Set<Who> = Set(),
+  declined: Set<Who> = Set(),
 }
 
 data Model { now: Int, volunteers: Map<Who, Volunteer>, trips: List<Trip> = [] }
@@ -95,6 +104,7 @@ fn Model.can_be_asked(self, who: Who, trip: Trip) -> Bool {
 fn Model.catch_up(edit self) {
   for edit trip in @trips {
     who = trip.asked else continue
+    if not trip.is_offer_written { trip.deadline = min(@now + 4, trip.slot.first()) }
     if trip.deadline <= @now {
       trip.passed.add(who)
       trip.asked = none
@@ -123,6 +133,13 @@ fn Model.catch_up(edit self) {
 
       @trips[i].asked = line.first()
       @trips[i].deadline = min(@now + 4, hour)
+      @trips[i].is_offer_written = false
+    }
+  }
+
+  for edit trip in @trips {
+    if trip.asked is some(who) and not @volunteers[who].has_broken_outbox {
+      trip.is_offer_written = true
     }
   }
 }
@@ -146,10 +163,15 @@ fn Model.apply(edit self, step: Step) -> Bool {
     }
     :decline(i, who) => {
       trip = @trips[i]
-      if trip.asked != who and trip.driver != who { return trip.passed.has(who) }
-      if trip.slot.after() <= now { return false }
-      @trips[i] = Trip { ..trip, asked: none, driver: none }
+      if trip.asked == who or trip.driver == who {
+        if trip.slot.after() <= now { return false }
+        @trips[i] = Trip { ..trip, asked: none, driver: none }
+      } else if not trip.passed.has(who) {
+        return false
+      }
+
       @trips[i].passed.add(who)
+      @trips[i].declined.add(who)
     }
     :assign(i, who) => {
       trip = copy @trips[i]
@@ -181,6 +203,7 @@ fn Model.apply(edit self, step: Step) -> Bool {
       if @bookings(who).any(trip => trip.slot.hours().has_any(slot.hours())) { return false }
       @volunteers[who].busy.add_all(slot.hours())
     }
+    :set_outbox(who, is_broken) => @volunteers[who].has_broken_outbox = is_broken
   }
 
   true
@@ -199,6 +222,72 @@ fn Trip.status(self, now: Int) -> Status {
   if @is_cancelled { :cancelled } else { :waiting }
 }
 
+// Returns how the call list's line on why to ring about this trip begins, if it has one.
+fn Model.why_ring(self, trip: Trip) -> Text? {
+  if trip.is_cancelled or trip.driver is not none { return none }
+  if trip.slot.first() <= @now { return "MISSED" }
+  who = trip.asked else return "No driver is left"
+  if not trip.is_offer_written { return "The offer couldn't be written to {who.name}'s" }
+  if trip.slot.first() - @now > 24 { return none }
+  "The pickup is soon, and {who.name} hasn't"
+}
+
+fn Model.whom_to_ring(self, trip: Trip) -> List<Text> {
+  if trip.slot.after() <= @now { return [] }
+  during = @trips.filter(other => other.slot.hours().has_any(trip.slot.hours()))
+  var lines = List<Text>()
+  for who in @least_miles_first() {
+    volunteer = @volunteers[who]
+    if not volunteer.vehicle.fits(trip.load)
+        or trip.declined.has(who)
+        or during.any(other => other.driver == who) {
+      continue
+    }
+
+    standing = if trip.asked == who {
+      "has the offer"
+    } else if trip.passed.has(who) {
+      "didn't answer"
+    } else if volunteer.busy.has_any(trip.slot.hours()) {
+      "not listed as free"
+    } else if during.any(other => other.asked == who) {
+      "has another offer"
+    } else {
+      "not asked"
+    }
+
+    lines.push("Try {who.name} (01): {standing}")
+  }
+
+  if lines.is_empty() { ["There's no driver worth ringing"] } else { lines }
+}
+
+// Returns how each line about a ride on the call list begins.
+fn Model.call_list(self) -> List<Text> {
+  var lines = List<Text>()
+  for hour in 0..60 {
+    for i, trip in @trips {
+      if trip.slot.first() == hour and @why_ring(trip) is some(why) {
+        lines.append(["Ride {i + 1},", "Zennor to Truro", why])
+        lines.append(@whom_to_ring(trip))
+      }
+    }
+  }
+
+  lines
+}
+
+// Leaves out the messages to pass on by phone, which come last.
+fn lines_about_rides(printed: Str) -> List<Text> {
+  var lines = List<Text>()
+  for line in printed.lines() {
+    if line.starts_with("Tell ") or line == "No rides need a phone call." { break }
+    if not line.is_empty() { lines.push(line.trim()) }
+  }
+
+  lines
+}
+
 fn take_step(edit scheme: Scheme, step: Step, now: Moment) {
   match step {
     :request(slot, load) => {
@@ -206,7 +295,7 @@ fn take_step(edit scheme: Scheme, step: Step, now: Moment) {
       hours = between(slot.first(), slot.after())
       _ = scheme.add_ride(request_for("passenger {scheme.rides.size}", hours, needs), now)
     }
-    :wait(_) => {}
+    :wait(_) | :set_outbox(_, _) => {}
     :accept(i, who) => scheme.accept(i, who.name, now)
     :decline(i, who) => scheme.decline(i, who.name)
     :assign(i, who) => scheme.assign(i, who.name)
@@ -231,7 +320,7 @@ fn belief(name: Name, latest: News?) -> Status? {
   }
 }
 
-test "the scheme and the drivers' outboxes agree with a plain model" (
+test "the scheme, the outboxes and the call list agree with a plain model" (
   beginning: Beginning,
   earlier_miles: [(Who, Day, Few); 3],
   first_rides: [(Slot, Load); 3],
@@ -262,10 +351,18 @@ test "the scheme and the drivers' outboxes agree with a plain model" (
     expect was_allowed == is_allowed
     expect scheme.rides.map(ride => ride.status) == model.trips.map(trip => trip.status(model.now))
 
-    for message in scheme.post.unsent { latest[(message.driver, message.ride)] = message.news }
-    scheme.mark_sent(Set.of(scheme.post.unsent.map(message => message.number)))
+    reachable = Who.all.filter(who => not model.volunteers[who].has_broken_outbox)
+    written = scheme.post.unsent.filter(message => reachable.any(who => who.name == message.driver))
+    for message in written { latest[(message.driver, message.ride)] = message.news }
+    scheme.mark_sent(Set.of(written.map(message => message.number)))
+
+    printed = lines_about_rides(call_list(scheme, at(model.now)))
+    beginnings = model.call_list()
+    expect printed.size == beginnings.size
+    for i, line in printed { expect line.starts_with(beginnings[i]) }
+
     for i, trip in model.trips {
-      for who in Who.all {
+      for who in reachable {
         // A driver isn't written to when a ride is over, so this is its status before then.
         truth: Status? = if (trip.asked else trip.driver) == who { trip.status(0) } else { none }
         expect belief(who.name, latest.get((who.name, i))) == truth
