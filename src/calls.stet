@@ -1,6 +1,7 @@
 // Which rides need a phone call, and who is worth ringing.
 import time { Date }
 import ./drivers { Name }
+import ./rides { Ride }
 import ./scheme { Scheme }
 
 // With less time than this to go, an unanswered offer is too slow a way to find a driver.
@@ -27,12 +28,34 @@ fn reason_to_call(scheme: Scheme, index: Size, now: Moment) -> Reason? {
 // `ride` is the ride's index.
 pub data Call { ride: Size, reason: Reason }
 
+// A ride on offer needs one if its driver hasn't been told, or there's a day or less to go.
+spec fn needs_a_call(scheme: Scheme, index: Size, now: Moment) -> Bool {
+  ride = scheme.rides.get(index) else return false
+  match ride.status {
+    :waiting => true
+    :offered(name, _) => scheme.post.owes(name, index) or ride.request.hours.start - now <= 24h
+    :booked(_) | :over(_) | :cancelled => false
+  }
+}
+
 // Returns the calls to make, earliest pickup first.
 pub fn calls_needed(scheme: Scheme, now: Moment) -> List<Call> {
   // No ride is forgotten.
   claim every index, ride in scheme.rides {
     ride.status is :cancelled | :offered(_, _) | :booked(_) | :over(_)
       or result.any(call => call.ride == index)
+  }
+
+  claim every index in 0..scheme.rides.size {
+    if needs_a_call(scheme, index, now) { result.any(call => call.ride == index) }
+  }
+
+  claim every call in result { needs_a_call(scheme, call.ride, now) }
+  claim every later in 0..result.size {
+    every earlier in 0..later {
+      scheme.rides[result[earlier].ride].request.hours.start
+        <= scheme.rides[result[later].ride].request.hours.start
+    }
   }
 
   var calls = List<Call>()
@@ -45,8 +68,29 @@ pub fn calls_needed(scheme: Scheme, now: Moment) -> List<Call> {
   calls.sorted_by(call => scheme.rides[call.ride].request.hours.start)
 }
 
+spec fn is_worth_ringing(scheme: Scheme, name: Name, ride: Ride) -> Bool {
+  driver = scheme.drivers.get(name) else return false
+  ride.request.needs.seats <= driver.vehicle.seats
+    and ride.request.needs.wheelchairs <= driver.vehicle.wheelchairs
+    and ride.passes.get(name) is not some(:declined)
+    and every other in scheme.rides {
+      not (other.driver() == name and other.request.hours.overlaps(ride.request.hours))
+    }
+}
+
 // Returns the drivers who could be assigned the ride and haven't refused it, least mileage first.
 pub fn worth_ringing(scheme: Scheme, index: Size, today: Date) -> List<Name> {
+  claim every name: Name {
+    result.has(name) == is_worth_ringing(scheme, name, scheme.rides[index])
+  }
+
+  claim every later in 0..result.size {
+    every earlier in 0..later {
+      scheme.drivers[result[earlier]].recent_miles(today)
+        <= scheme.drivers[result[later]].recent_miles(today)
+    }
+  }
+
   ride = scheme.rides[index]
   during = scheme.rides.filter(other => other.request.hours.overlaps(ride.request.hours))
   booked = Set.of(during.filter_map(other => other.driver()))
