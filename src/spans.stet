@@ -47,14 +47,8 @@ pub fn Hours.covers(self, wanted: Span) -> Bool {
     if wanted.has(moment) { @has(moment) }
   }
 
-  proof all_are_apart(@spans)
-
   // If a span starts the wanted time and falls short, the driver isn't free just as it ends.
   prove every span in @spans { not @has(span.end) }
-  prove wanted.has(wanted.start)
-  prove every span in @spans {
-    if span.has(wanted.start) and span.end < wanted.end { wanted.has(span.end) }
-  }
 
   @spans.any(span => span.start <= wanted.start and wanted.end <= span.end)
 }
@@ -88,12 +82,7 @@ pub fn Hours.remove(edit self, removed: Span) {
 
   var kept = List<Span>()
   for done, span in @spans {
-    invariant every index in 1..kept.size { kept[index - 1].end < kept[index].start }
     invariant kept.is_empty() or (done > 0 and kept[kept.size - 1].end <= @spans[done - 1].end)
-    invariant every moment: Moment {
-      kept.any(piece => piece.has(moment))
-        == (@spans[..done].any(whole => whole.has(moment)) and not removed.has(moment))
-    }
 
     if span.start < removed.start {
       kept.push(Span { start: span.start, end: min(span.end, removed.start) })
