@@ -709,6 +709,9 @@ pub fn Scheme.assign(edit self, index: Size, name: Name) {
 
   @withdraw(index)
   for other in 0..@rides.size {
+    // The prover finds this by itself, but only by a long search.
+    invariant tells_of_changes(old self, self)
+
     if @rides[other].is_offered_to(name) and @rides[other].request.hours.overlaps(request.hours) {
       @withdraw(other)
     }
