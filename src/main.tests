@@ -378,6 +378,22 @@ test "assigning needs room, but not free hours" with scenarios {
   })
 }
 
+test "a ride that's over can't be given back, or to another driver" with scenarios {
+  with_open_offer(() => {
+    _ = output_of("accept 1 ann")
+    move_clock_to("2027-01-08T15:00:00Z")
+    expect_refusal(each("decline 1 ann", "assign 1 bob"), "ride 1 is over")
+    expect output_of("sheet").contains("ann (01)")
+  })
+}
+
+test "a new phone number leaves the driver's vehicle and offer alone" with scenarios {
+  with_open_offer(() => {
+    expect output_of("change-driver ann --phone 09") == "ann is on 09, and has room for 3 seats.\n"
+    expect output_of("accept 1 ann").contains("booked with ann (09)")
+  })
+}
+
 test "cancelling tells the driver, and frees their time and the journey" with scenarios {
   accepts_first = each(false, true)
   with_open_offer(() => {
