@@ -46,4 +46,6 @@
 - Only the booked driver is told the passenger's name and phone number.
 - A message that is overtaken before it's written is dropped. After a crash, one may be written twice.
 - An outbox has to be a real folder. Symbolic links inside the scheme's folder aren't followed.
+- A saved scheme that breaks a rule, as after an edit by hand, isn't repaired. Every command that reads
+  it stops with exit code 3 until it's mended.
 - The computer's clock is trusted. Putting it back doesn't reopen an offer, or a ride that's over.

@@ -46,23 +46,61 @@ whatever the umask. Messages are text files in outbox/DRIVER/, which can be remo
 | 4 | Done, but the output was lost, or a message is delayed until a later command. |
 
 ## What's proved
-These hold of the scheme as one command changes it. The first two are also checked whenever it's read.
+These hold of the scheme as one command changes it.
+
+**Rides**
 - Nobody holds an offer or a coming booking that overlaps another of their offers or rides.
-- Whoever holds an offer or a coming booking has the seats and the wheelchair room for it.
+- Whoever holds an offer or a coming booking has the seats and the wheelchair room for it. An offer
+  also lies within their free hours.
 - A ride has at most one driver. It only gets one by an acceptance of that driver's own open offer,
   before the deadline, or by being assigned while it has none. It only loses one if that driver
   declines, or it's cancelled.
-- The driver picked for an offer is suitable, no suitable driver has less recent mileage, and one is
-  picked if there is one. Adding up the miles and working out free hours are only tested.
-- Catching up leaves no offer overdue. That it then tries every driverless ride is only tested.
-- No ride is removed, and one that isn't cancelled, booked or on offer is among the calls to make.
-- The lock is taken before the scheme or the clock is read.
+- No ride is removed, and only cancelling calls one off. The calls to make are the rides with no
+  driver or offer, and the offers that are unsent or within 24 hours of the pickup, earliest first.
+- The drivers worth ringing are those who have the room, haven't declined and have no clashing
+  booking, least recent mileage first. Printing these two lists is only tested.
+
+**Who is asked**
+- Only catching up makes offers. It leaves none overdue, and no ride waiting before its pickup while
+  a suitable driver could be asked. A driver only loses their turn by declining or running out of time.
+- Each offer goes to a suitable driver. One with less recent mileage is only passed over, and a ride
+  only goes without, if that driver holds a clashing ride that they had already or whose pickup is no
+  later.
+- Recent mileage is the sum of the miles entered for the 28 days that end today. A driver's free hours
+  are just the moments that were marked free and not taken back, and they have to include every
+  moment of the ride. Turning the clock into today's date, and typed hours into moments, is only tested.
+
+**Messages**
+- Whoever gains or loses an offer or a ride is owed a message until one has been written. Each unsent
+  message names a real ride and driver, agrees with that ride's status, and has its own number.
+- A booking only goes to the outbox of the ride's own driver. No other letter depends on any
+  passenger's name or phone number. That doesn't cover a name that's typed into `--from` or `--to`.
+
+**Saving**
+- The folder's files can only be reached while its lock is held. A command takes the lock once, for
+  itself alone, and before it reads the clock.
+- Every command starts on a scheme that has caught up to that time, and catches up again before its
+  own change is saved.
+- A save, unless nothing has changed, comes before any message is written, and before a command is
+  reported as done. What a save puts on the disk, and whether it survives a crash, is only tested.
+
+The proofs stop at the command line: that each command passes on what was typed is only tested. They
+also don't rule out a panic.
+
+## What's checked whenever the scheme is read
+A file is reported as damaged, and left alone, if it has overlapping rides, a driver without the room,
+an offer outside free hours, free hours out of order, a ride held by an unknown driver, or an unsent
+message that breaks the rule above.
 
 ## What's only tested
 - Commands that run at once act as if in turn. Pairs are interleaved at each file operation in a
   simulation, and real processes race for offers as they run out.
-- A kill, a power cut or a failing disk leaves an answer, an assignment, a cancellation or an expiry
-  done or not done, and its messages still arrive.
-- Ties, deadlines and what each driver is told agree with a plain model.
+- A kill, a power cut or a failing disk leaves each kind of command that changes the scheme done or
+  not done, and its messages still arrive.
+- Ties, deadlines, withdrawn offers, what each driver is told and the rides on the printed call list
+  agree with a plain model, as miles grow old and outboxes break.
+- Symbolic links in the folder aren't followed.
+- A scheme that the first version saved is still read. Stet can't compare saved types whose claims have
+  messages, so after a change to them `stet accept` needs `saved:same`, and this test is the only check.
 - The command line, UK time, the printed lists and letters, and file modes. No test uses two logins.
 - With 200 drivers and 31,000 rides every command works. Each took under a second when measured.
