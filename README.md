@@ -62,7 +62,8 @@ These hold of the scheme as one command changes it.
 
 **Who is asked**
 - Only catching up makes offers. It leaves none overdue, and no ride waiting before its pickup while
-  a suitable driver could be asked. A driver only loses their turn by declining or running out of time.
+  a suitable driver could be asked. A driver is only marked as having had their turn when they
+  decline, or their offer runs out.
 - Each offer goes to a suitable driver. One with less recent mileage is only passed over, and a ride
   only goes without, if that driver holds a clashing ride that they had already or whose pickup is no
   later.

@@ -95,6 +95,11 @@ pub type Scheme {
     keeps_passes((old self).rides, @rides)
   }
 
+  // The rules on room and clashes let off a ride that's over, so only `catch_up` says that one is.
+  claim every method except [catch_up, close_all_overdue, close_if_overdue] {
+    ends_no_ride((old self).rides, @rides)
+  }
+
   // Whoever gains or loses a ride, or whose offer becomes a booking, is owed a message about it.
   claim every method { tells_of_changes(old self, self) }
 
@@ -129,6 +134,12 @@ spec fn asks_nobody_new(was: [Ride], now: [Ride]) -> Bool {
 spec fn keeps_cancellations(was: [Ride], now: [Ride]) -> Bool {
   every index, ride in now {
     (ride.status is :cancelled) == (was.get(index)?.status is some(:cancelled))
+  }
+}
+
+spec fn ends_no_ride(was: [Ride], now: [Ride]) -> Bool {
+  every index, ride in now {
+    ride.status is not :over(_) or was.get(index)?.status is some(:over(_))
   }
 }
 
@@ -208,6 +219,14 @@ pub fn Scheme.ride(self, index: Size) -> read Ride {
 }
 
 pub fn Scheme.add_driver(edit self, name: Name, phone: Line, vehicle: Room) {
+  claim succeeds == not (old @drivers).has(name)
+  claim if succeeds {
+    @drivers.get(name) is some(driver)
+      and driver.vehicle == vehicle
+      and driver.free.spans.is_empty()
+      and driver.miles_by_day.is_empty()
+  }
+
   if @drivers.has(name) { fail Refusal.name_taken(name) }
   @drivers[name] = Driver { phone, vehicle }
 }
@@ -490,8 +509,13 @@ pub spec fn Scheme.is_caught_up(self, now: Moment) -> Bool {
   }
 }
 
-// An offer is only taken from a driver once its time is up, and nobody else loses their turn.
+// A ride is only over once its hours are. An offer is only taken from a driver once its time is up,
+// and nobody else loses their turn.
 spec fn closes_only_overdue(was: Ride, ride: Ride, now: Moment) -> Bool {
+  if ride.status is :over(_) and was.status is not :over(_) and now < ride.request.hours.end {
+    return false
+  }
+
   if was.status is :offered(name, deadline) and ride.asked() != name {
     deadline <= now and every other: Name {
       ride.passes.has(other) == (other == name or was.passes.has(other))
