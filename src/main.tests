@@ -330,17 +330,25 @@ table Damage          | good: Str             | bad: Str              | complain
   number_to_come      | `"last_number": 20`   | `"last_number": 19`   | "wrongly numbered"
 }
 
-test "a saved scheme that breaks a rule is reported and left alone" with scenarios {
-  damage = each(Damage.all)
+fn expect_damage(good: Str, bad: Str, complaint: Str) {
   with_scheme(() => {
-    expect sample_scheme().count(damage.good) == 1
-    damaged = sample_scheme().replace(damage.good, damage.bad)
+    expect sample_scheme().count(good) == 1
+    damaged = sample_scheme().replace(good, bad)
     write_file("village/scheme.json", damaged)
     ran = run_command("calls")
-    expect ran.exit_code == 3 and ran.stderr.contains(damage.complaint)
+    expect ran.exit_code == 3 and ran.stderr.contains(complaint)
     expect read_file("village/scheme.json") == damaged
     expect outbox("ann").is_empty() and outbox("bob").is_empty()
   })
+}
+
+test "a saved scheme that breaks a rule is reported and left alone" with scenarios {
+  damage = each(Damage.all)
+  expect_damage(damage.good, damage.bad, damage.complaint)
+}
+
+test "a saved scheme with no message numbers left is reported and left alone" with scenarios {
+  expect_damage(`"last_number": 20`, `"last_number": 9223372036854775807`, "last_number")
 }
 
 test "a broken outbox delays only its own messages" with scenarios {
