@@ -351,6 +351,31 @@ test "a saved scheme with no message numbers left is reported and left alone" wi
   expect_damage(`"last_number": 20`, `"last_number": 9223372036854775807`, "last_number")
 }
 
+test "whatever a saved number is, a command works or reports damage" with scenarios {
+  sample = sample_scheme()
+  var starts = List<Int>()
+  for at in 0..sample.size {
+    if sample[at].is_digit() and sample[..at].ends_with(": ") { starts.push(at) }
+  }
+
+  start = each(starts)
+  end = sample.skip(start, ascii_set("0123456789"))
+  number = each(-1, 0, 255, 1_000_000_000_000, Int.max_value() - 1, Int.max_value())
+  edited = "{sample[..start]}{number}{sample[end..]}"
+  with_scheme(() => {
+    write_file("village/scheme.json", edited)
+
+    // This makes one message as it catches up, and then another.
+    ran = run_command("cancel 2")
+    if ran.stderr.contains("scheme.json is damaged") {
+      expect ran.exit_code == 3 and read_file("village/scheme.json") == edited
+    } else {
+      expect (ran.exit_code, ran.stdout) == (0, "Ride 2, Fri 2027-01-08 10:00-11:00: cancelled\n")
+      _ = output_of("calls")
+    }
+  })
+}
+
 test "a broken outbox delays only its own messages" with scenarios {
   with_open_offer(() => {
     write_file("village/outbox/bob", "in the way")
