@@ -90,8 +90,8 @@ also don't rule out a panic.
 
 ## What's checked whenever the scheme is read
 A file is reported as damaged, and left alone, if it has overlapping rides, a driver without the room,
-an offer outside free hours, free hours out of order, a ride held by an unknown driver, or an unsent
-message that breaks the rule above.
+an offer outside free hours, free hours out of order, a ride held by an unknown driver, an unsent
+message that breaks the rule above, or a message number so large that they could run out.
 
 ## What's only tested
 - Commands that run at once act as if in turn. Pairs are interleaved at each file operation in a

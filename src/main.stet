@@ -57,8 +57,13 @@ fn report_problem(problem: store.Problem) -> u8 {
   match problem {
     :not_set_up => complain(bad_usage, "that folder has no scheme: check it, or run rides init")
     :already_set_up => complain(refused, "that folder already has a scheme")
-    :damaged(why) => complain(file_trouble, "scheme.json is damaged, and was left alone: {why}")
+    :damaged(why) => report_damage("{why}")
+    :out_of_numbers => report_damage("post.last_number is too large")
   }
+}
+
+fn report_damage(why: Str) -> u8 {
+  complain(file_trouble, "scheme.json is damaged, and was left alone: {why}")
 }
 
 fn main() -> u8 {

@@ -29,6 +29,10 @@ proof fn all_are_in_order(messages: [Message]) {
 
 pub fn Post.new() -> Post { Post {} }
 
+// Half of an Int's range is far more than one command can use, and only an edit by hand leaves
+// less.
+pub fn Post.has_numbers_left(self) -> Bool { @last_number <= Int.max_value() / 2 }
+
 // Drops any older news of that ride that the driver hasn't had yet, as it's no longer true.
 pub fn Post.tell(edit self, driver: Name, ride: Size, news: News) {
   claim @unsent

@@ -8,7 +8,7 @@ import ./scheme { Scheme }
 
 const state_file = "scheme.json"
 
-pub type Problem = not_set_up | already_set_up | damaged(json.Error)
+pub type Problem = not_set_up | already_set_up | damaged(json.Error) | out_of_numbers
 
 // What a command that was done has to say. Any delays are of messages, which the next command will
 // try again.
@@ -140,7 +140,9 @@ fn load(folder: LockedFolder) -> Scheme {
   // A command that was killed may have left a state that a power cut would still undo. Nobody
   // should be told anything on the strength of that.
   folder.sync()
-  json.decode_saved<Scheme>(contents) catch e { fail Problem.damaged(e) }
+  scheme = json.decode_saved<Scheme>(contents) catch e { fail Problem.damaged(e) }
+  if not scheme.post.has_numbers_left() { fail Problem.out_of_numbers }
+  scheme
 }
 
 fn save(folder: LockedFolder, scheme: Scheme) { folder.save(state_file, json.encode(scheme)) }
