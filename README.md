@@ -35,7 +35,8 @@ rides sheet $day
 
 If coordinators have their own logins, give them a group, and make its folder with `install -d -m
 2770 -g GROUP FOLDER` before `rides init`. What the program makes there is for that group alone,
-whatever the umask. Messages are text files in outbox/DRIVER/, which can be removed once passed on.
+whatever the umask or default ACL. A file that exists already keeps its permissions. Messages are text
+files in outbox/DRIVER/, which can be removed once passed on.
 
 | Exit code | Meaning |
 |-|-|

@@ -22,6 +22,11 @@ pub fn LockedFolder.open(path: Path, create: Bool = false) -> LockedFolder {
 
 pub fn LockedFolder.exists(self, name: Str) -> Bool { @folder.exists(name) }
 pub fn LockedFolder.read(self, name: Str) -> List<u8> { @folder.read(name) }
-pub fn LockedFolder.save(self, name: Str, contents: [u8]) { @folder.save(name, contents) }
-pub fn LockedFolder.make_folders(self, name: Str) { @folder.make_folders(name) }
 pub fn LockedFolder.sync(self) { @folder.sync() }
+
+// These name their modes, because Linux ignores the umask in a folder that has a default ACL.
+pub fn LockedFolder.make_folders(self, name: Str) { @folder.make_folders(name, mode: 0o770) }
+
+pub fn LockedFolder.save(self, name: Str, contents: [u8]) {
+  @folder.save(name, contents, mode: 0o660)
+}
