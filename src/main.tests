@@ -148,6 +148,17 @@ test "a ride can't be entered twice, or in the past" with scenarios {
   })
 }
 
+test "a stray space or full stop doesn't get a journey a second driver" with scenarios {
+  with_scheme(() => {
+    enter_drivers()
+    _ = output_of(request("'Mrs Jago'", "2027-01-08 14:00-15:00"))
+    expect_refusal(
+      request(each("'Mrs  Jago'", "'Mrs. Jago'"), "2027-01-08 14:00-15:00"),
+      "that journey is already entered, as ride 1",
+    )
+  })
+}
+
 fn enter_drivers() {
   _ = output_of("add-driver ann --phone 01 --seats 3")
   _ = output_of("add-driver bob --phone 02 --seats 3")
