@@ -40,7 +40,8 @@
 - Taking hours back or changing a vehicle withdraws the offers that no longer suit. It's refused if a
   booking would no longer suit.
 - A request is refused if its hours have passed, or if the same passenger already has an overlapping
-  ride from the same place. To change a ride, cancel it and enter it again.
+  ride from the same place. Capitals, spaces and punctuation make no difference to either. To change a
+  ride, cancel it and enter it again.
 - Hours that pass midnight are written as 22:00-01:00+1. They can't start or end in the hour that
   the clocks skip or repeat. `--days` and `--weeks` each go up to a year.
 - Only the booked driver is told the passenger's name and phone number.

@@ -1,6 +1,6 @@
 // A ride, and how far it has got toward having a driver.
 import json { Json }
-import unicode { name_key }
+import unicode
 import ./drivers { Line, Name, Room }
 import ./spans { Span }
 
@@ -59,6 +59,13 @@ pub fn Ride.is_booked_with(self, name: Name) -> Bool {
 pub fn Ride.is_same_journey(self, request: Request) -> Bool {
   @status is not :cancelled
     and @request.hours.overlaps(request.hours)
-    and name_key(@request.passenger) == name_key(request.passenger)
-    and name_key(@request.from) == name_key(request.from)
+    and as_spoken(@request.passenger) == as_spoken(request.passenger)
+    and as_spoken(@request.from) == as_spoken(request.from)
+}
+
+// Leaves out what can't be heard on the phone: capitals, spaces and punctuation.
+fn as_spoken(typed: Str) -> List<Char> {
+  unicode.name_key(typed)
+    .char_list()
+    .filter(char => unicode.is_letter(char) or unicode.is_digit(char))
 }
