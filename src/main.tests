@@ -485,6 +485,16 @@ test "an urgent ride is on the call list, and a missed one stays until it's canc
   })
 }
 
+test "a ride that's given back on the way isn't said to have had no driver" with scenarios {
+  with_open_offer(() => {
+    _ = output_of("accept 1 ann")
+    move_clock_to("2027-01-08T14:30:00Z")
+    _ = output_of("decline 1 ann")
+    calls = output_of("calls")
+    expect calls.contains("Ring the passenger") and not calls.contains("had no driver")
+  })
+}
+
 test "messages that can't be written are on the call list" with scenarios {
   with_open_offer(() => {
     write_file("village/outbox/bob", "in the way")
