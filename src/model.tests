@@ -222,14 +222,21 @@ fn Trip.status(self, now: Int) -> Status {
   if @is_cancelled { :cancelled } else { :waiting }
 }
 
-// Returns how the call list's line on why to ring about this trip begins, if it has one.
+// Returns the call list's line on why to ring about this trip, if it has one. Each line says no
+// more than the tests that lead to it show.
 fn Model.why_ring(self, trip: Trip) -> Text? {
   if trip.is_cancelled or trip.driver is not none { return none }
-  if trip.slot.first() <= @now { return "MISSED" }
-  who = trip.asked else return "No driver is left"
-  if not trip.is_offer_written { return "The offer couldn't be written to {who.name}'s" }
+  if trip.slot.first() <= @now {
+    return "MISSED: it has no driver, and the pickup time has passed. Ring the passenger, then cancel or assign it."
+  }
+
+  who = trip.asked else return "No driver is left to offer it to."
+  if not trip.is_offer_written {
+    return "The offer couldn't be written to {who.name}'s outbox."
+  }
+
   if trip.slot.first() - @now > 24 { return none }
-  "The pickup is soon, and {who.name} hasn't"
+  "The pickup is soon, and {who.name} hasn't answered yet."
 }
 
 fn Model.whom_to_ring(self, trip: Trip) -> List<Text> {
@@ -251,7 +258,7 @@ fn Model.whom_to_ring(self, trip: Trip) -> List<Text> {
     } else if volunteer.busy.has_any(trip.slot.hours()) {
       "not listed as free"
     } else if during.any(other => other.asked == who) {
-      "has another offer"
+      "has another offer at that time"
     } else {
       "not asked"
     }
@@ -259,7 +266,7 @@ fn Model.whom_to_ring(self, trip: Trip) -> List<Text> {
     lines.push("Try {who.name} (01): {standing}")
   }
 
-  if lines.is_empty() { ["There's no driver worth ringing"] } else { lines }
+  if lines.is_empty() { ["There's no driver worth ringing. Tell the passenger."] } else { lines }
 }
 
 // Returns how each line about a ride on the call list begins.
