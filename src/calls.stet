@@ -8,7 +8,7 @@ import ./scheme { Scheme }
 const urgent_within = 24h
 
 pub type Reason =
-  | missed  // The pickup time came with no driver.
+  | missed  // It has no driver, and the pickup time has come. It may have been given back since.
   | nobody_to_ask
   | urgent(Name)  // It's on offer, but the pickup is soon.
   | offer_unsent(Name)

@@ -95,8 +95,7 @@ fn call_entry(scheme: Scheme, call: Call, now: Moment) -> Text {
   ride = scheme.rides[call.ride]
   request = ride.request
   advice = match call.reason {
-    :missed =>
-      "MISSED: it had no driver at the pickup time. Ring the passenger, then cancel or assign it."
+    :missed => "MISSED: it has no driver, and the pickup time has passed. Ring the passenger, then cancel or assign it."
     :nobody_to_ask => "No driver is left to offer it to."
     :urgent(name) => "The pickup is soon, and {name} hasn't answered yet."
     :offer_unsent(name) => "The offer couldn't be written to {name}'s outbox."
