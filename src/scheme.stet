@@ -87,6 +87,16 @@ pub type Scheme {
     asks_nobody_new((old self).rides, @rides)
   }
 
+  // Only `catch_up` and its helpers set a deadline, and nothing changes the time that it allows.
+  claim every method except [
+    catch_up,
+    offer_all_waiting,
+    offer,
+    close_all_overdue,
+    extend_if_unsent,
+  ] { sets_no_deadline((old self).rides, @rides) }
+  claim every method { @answer_time == (old self).answer_time }
+
   // Only `cancel` calls a ride off, and nothing brings one back.
   claim every method except [cancel] { keeps_cancellations((old self).rides, @rides) }
 
@@ -128,6 +138,12 @@ spec fn keeps_drivers(was: [Ride], now: [Ride]) -> Bool {
 spec fn asks_nobody_new(was: [Ride], now: [Ride]) -> Bool {
   every index, ride in now {
     ride.asked() is none or ride.asked() == was.get(index)?.asked()
+  }
+}
+
+spec fn sets_no_deadline(was: [Ride], now: [Ride]) -> Bool {
+  every index, ride in now {
+    ride.asked() is none or was.get(index)?.status == ride.status
   }
 }
 
@@ -456,7 +472,7 @@ fn Scheme.offer(edit self, index: Size, now: Moment) {
   }
 
   claim every other, ride in @rides { other == index or identical(ride, (old @rides)[other]) }
-  claim is_at_most_offered(was, @rides[index], now)
+  claim @is_at_most_offered(was, @rides[index], now)
   claim identical(@drivers, old @drivers) and @rides.size == (old @rides).size
 
   ride = @rides[index]
@@ -525,6 +541,17 @@ spec fn closes_only_overdue(was: Ride, ride: Ride, now: Moment) -> Bool {
   }
 }
 
+// An offer that has been written stands until the deadline in its letter, and no longer.
+spec fn keeps_to_deadline(was: Scheme, index: Size, ride: Ride, now: Moment) -> Bool {
+  some(:offered(name, deadline)) = was.rides.get(index)?.status else return true
+  if was.post.owes(name, index) { return true }
+  if now < deadline {
+    ride.status == :offered(name, deadline)
+  } else {
+    ride.asked() != name and ride.passes.get(name) is some(:no_answer)
+  }
+}
+
 // The driver holds a ride that clashes with this one, and had the better right to them: either they
 // held it already in `was`, or its pickup is no later.
 spec fn Scheme.is_taken_first(self, name: Name, index: Int, was: [Ride]) -> Bool {
@@ -562,6 +589,15 @@ pub fn Scheme.catch_up(edit self, now: Moment) {
   claim @rides.size == was.size
     and every index, ride in @rides { closes_only_overdue(was[index], ride, now) }
 
+  claim every index, ride in @rides { keeps_to_deadline(old self, index, ride, now) }
+
+  // Each new offer lasts for the scheme's answer time, or until the pickup if that's sooner.
+  claim every index, ride in @rides {
+    if ride.status is :offered(name, deadline) and was[index].asked() != name {
+      deadline == min(now + @answer_time, ride.request.hours.start)
+    }
+  }
+
   // Each new offer goes to a driver who can take it, least recent mileage first.
   claim every index, ride in @rides {
     if ride.asked() is some(name) and was[index].asked() != name {
@@ -585,8 +621,16 @@ fn Scheme.close_all_overdue(edit self, now: Moment) {
   claim @rides.size == was.size
     and every index, ride in @rides { closes_only_overdue(was[index], ride, now) }
   claim every ride in @rides { not is_overdue(ride, now) }
+  claim every index, ride in @rides { keeps_to_deadline(old self, index, ride, now) }
 
   for index in 0..@rides.size {
+    invariant @rides.size == was.size
+    invariant every at in 0..index { keeps_to_deadline(old self, at, @rides[at], now) }
+    invariant every at in index..was.size {
+      identical(@rides[at], was[at])
+        and every name: Name { @post.owes(name, at) == (old @post).owes(name, at) }
+    }
+
     @extend_if_unsent(index, now)
     @close_if_overdue(index, now)
   }
@@ -598,11 +642,14 @@ spec fn is_overdue(ride: Ride, now: Moment) -> Bool {
 }
 
 // All that happened to the ride, if anything, is that it was waiting and is now on offer.
-spec fn is_at_most_offered(was: Ride, ride: Ride, now: Moment) -> Bool {
+spec fn Scheme.is_at_most_offered(self, was: Ride, ride: Ride, now: Moment) -> Bool {
   identical(ride.passes, was.passes)
     and ride.request == was.request
     and (ride.status == was.status
-      or (was.status is :waiting and ride.status is :offered(_, deadline) and now < deadline))
+      or (was.status is :waiting
+        and ride.status is :offered(_, deadline)
+        and now < deadline
+        and deadline == min(now + @answer_time, ride.request.hours.start)))
 }
 
 spec fn Scheme.had_its_pick(self, index: Int, was: [Ride], now: Moment) -> Bool {
@@ -616,7 +663,7 @@ fn Scheme.offer_all_waiting(edit self, now: Moment) {
   spec was = old @rides
   claim identical(@drivers, old @drivers)
   claim @rides.size == was.size
-    and every index, ride in @rides { is_at_most_offered(was[index], ride, now) }
+    and every index, ride in @rides { @is_at_most_offered(was[index], ride, now) }
   claim every index, ride in was {
     if ride.status is :waiting { @had_its_pick(index, was, now) }
   }
@@ -625,7 +672,7 @@ fn Scheme.offer_all_waiting(edit self, now: Moment) {
   for done, index in queue {
     invariant identical(@drivers, old @drivers)
     invariant @rides.size == was.size
-      and every at, ride in @rides { is_at_most_offered(was[at], ride, now) }
+      and every at, ride in @rides { @is_at_most_offered(was[at], ride, now) }
     invariant every at, ride in @rides { ride.status == was[at].status or queue[..done].has(at) }
     invariant every at in queue[..done] { @had_its_pick(at, was, now) }
 
