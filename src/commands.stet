@@ -135,6 +135,10 @@ fn outcome(edit scheme: Scheme, index: Size, now: Moment) -> Text {
 }
 
 fn NewRide.request(self, hours: Span) -> Request {
+  // The ride needs all the room that was asked for.
+  claim result.needs.wheelchairs == @wheelchairs
+  claim if @seats is some(seats) { result.needs.seats == seats }
+
   usual_seats: u8 = if @wheelchairs == 0 { 1 } else { 0 }
   needs = Room { seats: @seats else usual_seats, wheelchairs: @wheelchairs }
   Request { passenger: @passenger, phone: @phone, from: @from, to: @to, hours, needs }

@@ -116,8 +116,11 @@ pub type Scheme {
   // They're owed one until it has been sent, though later news may take its place.
   claim every method except [mark_sent] { keeps_owing((old self).post, @post) }
 
-  // Miles and free hours only change when a coordinator enters them. `replace_driver` is private,
-  // and the methods that call it answer for what they pass.
+  // Vehicles, miles and free hours only change when a coordinator enters them. `replace_driver` is
+  // private, and the methods that call it answer for what they pass.
+  claim every method except [change_driver, replace_driver] {
+    keeps_vehicles((old self).drivers, @drivers)
+  }
   claim every method except [set_miles, replace_driver] {
     keeps_miles((old self).drivers, @drivers)
   }
@@ -197,6 +200,12 @@ spec fn keeps_other_entries(was: Map<Name, Driver>, now: Map<Name, Driver>, chan
   every name: Name { name == changed or identical(now.get(name), was.get(name)) }
 }
 
+spec fn keeps_vehicles(was: Map<Name, Driver>, now: Map<Name, Driver>) -> Bool {
+  every name, driver in was {
+    now.get(name) is some(same) and same.vehicle == driver.vehicle
+  }
+}
+
 spec fn keeps_miles(was: Map<Name, Driver>, now: Map<Name, Driver>) -> Bool {
   every name, driver in was {
     now.get(name) is some(same) and identical(same.miles_by_day, driver.miles_by_day)
@@ -248,6 +257,22 @@ pub fn Scheme.add_driver(edit self, name: Name, phone: Line, vehicle: Room) {
 }
 
 pub fn Scheme.change_driver(edit self, name: Name, phone: Line, vehicle: Room) {
+  claim succeeds
+    == (@drivers.has(name) and every ride in old @rides {
+      if ride.is_booked_with(name) {
+        ride.request.needs.seats <= vehicle.seats
+          and ride.request.needs.wheelchairs <= vehicle.wheelchairs
+      }
+    })
+
+  claim if succeeds {
+    @drivers[name].phone == phone and @drivers[name].vehicle == vehicle
+  } else {
+    identical(self, old self)
+  }
+
+  claim keeps_other_entries(old @drivers, @drivers, name)
+
   @replace_driver(name, Driver { ..@driver(name), phone, vehicle })
 }
 
