@@ -81,6 +81,14 @@ fn commit(folder: LockedFolder, edit scheme: Scheme, edit saved: Scheme) -> List
   claim identical(scheme.rides, (old scheme).rides)
     and identical(scheme.drivers, (old scheme).drivers)
 
+  // Every message is tried, and any that isn't written is reported.
+  claim if succeeds {
+    every owed in (old scheme).post.unsent {
+      (any deliver(_, _, message) returned _ { message == owed })
+        or (not result.is_empty() and deliver(message: owed) called)
+    }
+  }
+
   // A message is only crossed off once it has been written.
   claim before Scheme.mark_sent(_, numbers) {
     every number in numbers {
