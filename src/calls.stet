@@ -38,6 +38,16 @@ spec fn needs_a_call(scheme: Scheme, index: Size, now: Moment) -> Bool {
   }
 }
 
+spec fn has_true_reason(scheme: Scheme, call: Call, now: Moment) -> Bool {
+  ride = scheme.rides.get(call.ride) else return false
+  match call.reason {
+    :missed => ride.holder() is none and ride.request.hours.start <= now
+    :nobody_to_ask => ride.holder() is none and now < ride.request.hours.start
+    :urgent(name) => ride.asked() == name and not scheme.post.owes(name, call.ride)
+    :offer_unsent(name) => ride.asked() == name and scheme.post.owes(name, call.ride)
+  }
+}
+
 // Returns the calls to make, earliest pickup first.
 pub fn calls_needed(scheme: Scheme, now: Moment) -> List<Call> {
   // No ride is forgotten.
@@ -51,6 +61,7 @@ pub fn calls_needed(scheme: Scheme, now: Moment) -> List<Call> {
   }
 
   claim every call in result { needs_a_call(scheme, call.ride, now) }
+  claim every call in result { has_true_reason(scheme, call, now) }
   claim every later in 0..result.size {
     every earlier in 0..later {
       scheme.rides[result[earlier].ride].request.hours.start
