@@ -97,6 +97,23 @@ pub type Scheme {
   ] { sets_no_deadline((old self).rides, @rides) }
   claim every method { @answer_time == (old self).answer_time }
 
+  // Only these end an offer, and the public ones say below which.
+  claim every method except [
+    accept,
+    decline,
+    assign,
+    cancel,
+    change_driver,
+    mark_busy,
+    catch_up,
+    close_all_overdue,
+    close_if_overdue,
+    replace_driver,
+    withdraw,
+  ] {
+    every index in 0..@rides.size { keeps_offer((old self).rides, @rides, index) }
+  }
+
   // Only `cancel` calls a ride off, and nothing brings one back.
   claim every method except [cancel] { keeps_cancellations((old self).rides, @rides) }
 
@@ -148,6 +165,10 @@ spec fn sets_no_deadline(was: [Ride], now: [Ride]) -> Bool {
   every index, ride in now {
     ride.asked() is none or was.get(index)?.status == ride.status
   }
+}
+
+spec fn keeps_offer(was: [Ride], now: [Ride], index: Int) -> Bool {
+  if was.get(index)?.asked() is some(name) { now.get(index)?.asked() == name } else { true }
 }
 
 spec fn keeps_cancellations(was: [Ride], now: [Ride]) -> Bool {
@@ -272,6 +293,10 @@ pub fn Scheme.change_driver(edit self, name: Name, phone: Line, vehicle: Room) {
   }
 
   claim keeps_other_entries(old @drivers, @drivers, name)
+  claim every at, was in old @rides {
+    keeps_offer(old @rides, @rides, at)
+      or (was.asked() == name and not @drivers[name].has_room_for(was.request.needs))
+  }
 
   @replace_driver(name, Driver { ..@driver(name), phone, vehicle })
 }
@@ -332,6 +357,10 @@ pub fn Scheme.mark_busy(edit self, name: Name, spans: [Span]) {
   }
 
   claim keeps_other_entries(old @drivers, @drivers, name)
+  claim every at, was in old @rides {
+    keeps_offer(old @rides, @rides, at)
+      or (was.asked() == name and not @drivers[name].free.covers(was.request.hours))
+  }
 
   var driver = copy @driver(name)
   for done, span in spans {
@@ -715,6 +744,7 @@ pub fn Scheme.accept(edit self, index: Size, name: Name, now: Moment) {
         or (was.status is :offered(asked, deadline) and asked == name and now < deadline)))
   claim if succeeds { @rides[index].driver() == name } else { identical(self, old self) }
   claim keeps_other_drivers(old @rides, @rides, index)
+  claim every at in 0..@rides.size { at == index or keeps_offer(old @rides, @rides, at) }
 
   _ = @driver(name)
   ride = @ride(index)
@@ -740,6 +770,7 @@ pub fn Scheme.decline(edit self, index: Size, name: Name) {
       and if was.holder() == name { was.status is not :over(_) } else { was.passes.has(name) })
 
   // It costs nobody else their turn.
+  claim every at in 0..@rides.size { at == index or keeps_offer(old @rides, @rides, at) }
   claim every at, was in old @rides {
     every other: Name {
       @rides[at].passes.get(other)
@@ -790,6 +821,13 @@ pub fn Scheme.assign(edit self, index: Size, name: Name) {
   claim if succeeds { @rides[index].driver() == name } else { identical(self, old self) }
   claim keeps_other_drivers(old @rides, @rides, index)
 
+  // The only other offers that it withdraws are this driver's, for the same time.
+  claim every at, was in old @rides {
+    at == index
+      or keeps_offer(old @rides, @rides, at)
+      or (was.asked() == name and was.request.hours.overlaps(@rides[index].request.hours))
+  }
+
   request = copy @ride(index).request
   has_room = @driver(name).has_room_for(request.needs)
   match @rides[index].status {
@@ -830,6 +868,7 @@ pub fn Scheme.cancel(edit self, index: Size) {
 
   claim if succeeds { @rides[index].status is :cancelled }
   claim keeps_other_drivers(old @rides, @rides, index)
+  claim every at in 0..@rides.size { at == index or keeps_offer(old @rides, @rides, at) }
 
   if @ride(index).holder() is some(name) { @post.tell(name, index, :cancelled) }
   @rides[index].status = :cancelled
