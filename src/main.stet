@@ -35,10 +35,25 @@ claim never uses store.commit except [store.take_turn]
 claim never uses store.save except [store.set_up, store.save_if_changed]
 claim never uses Scheme.mark_sent except [store.commit]
 
+// Catching up moves offers on, but undoes nothing that a command entered.
+spec fn keeps_what_was_entered(left: Scheme, kept: Scheme) -> Bool {
+  identical(kept.drivers, left.drivers)
+    and kept.rides.size == left.rides.size
+    and every index, ride in left.rides {
+      kept.rides[index].request == ride.request
+        and kept.rides[index].driver() == ride.driver()
+        and (kept.rides[index].status is :cancelled) == (ride.status is :cancelled)
+    }
+}
+
 fn run(folder: Path, command: Command) -> store.Outcome {
   // A command is only reported as done once it has been saved.
   claim if succeeds {
     after commands.run(_, _, _) returned _ { store.commit returned _ }
+  }
+
+  claim before store.commit(_, kept, _) {
+    every commands.run(_, left, _) returned _ { keeps_what_was_entered(left, kept) }
   }
 
   if command is :init(setup) {
