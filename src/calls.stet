@@ -71,6 +71,11 @@ pub fn calls_needed(scheme: Scheme, now: Moment) -> List<Call> {
 
   var calls = List<Call>()
   for index in 0..scheme.rides.size {
+    // The prover doesn't always find this by itself.
+    invariant every seen in 0..index {
+      if needs_a_call(scheme, seen, now) { calls.any(call => call.ride == seen) }
+    }
+
     if reason_to_call(scheme, index, now) is some(reason) {
       calls.push(Call { ride: index, reason })
     }
