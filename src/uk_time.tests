@@ -33,3 +33,26 @@ test "the calendar's ends are handled" {
   expect span_text(span_of("0000-01-01", "00:00-01:00")) == "Sat 0000-01-01 00:00-01:00"
   expect span_of("9999-12-31", "23:00-01:00+1") fails BadTime.past_the_calendar
 }
+
+type Minute = Int where 0 <= it < 24 * 60
+
+fn typed_clock(minute: Minute) -> Text { "{(minute / 60).zero_pad(2)}:{(minute % 60).zero_pad(2)}" }
+
+test "hours print as they were typed, and start on their own day" (
+  date: Date,
+  from: Minute,
+  to: Minute,
+) {
+  range = "{typed_clock(from)}-{typed_clock(to)}{if to <= from { "+1" } else { "" }}"
+  span = span_of("{date}", range) catch bad {
+    match bad {
+      :clocks_change(day, _) => expect whole_day(day).end - whole_day(day).start != 24h
+      :past_the_calendar => expect "{date}" == "9999-12-31"
+    }
+
+    return
+  }
+
+  expect span_text(span).ends_with(" {date} {range}")
+  expect whole_day(date).start <= span.start < whole_day(date).end
+}
