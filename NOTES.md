@@ -3,14 +3,33 @@
 ## Open questions about the spec
 - **What is "recent mileage"?** Here it is the miles that coordinators have entered for the last
   28 days, today included. Accepting a ride adds none by itself, so a driver stays first in line
-  until their miles are entered.
+  until their miles are entered. A second figure for a day replaces the first, and isn't added to it.
 - **How long does a driver have to answer?** Four hours, unless the scheme is set up with another
   time, and never past the pickup. The hours run through the night too.
-- **Does a late acceptance count if nobody else has taken the ride?** Here it never does. A
-  coordinator can still book that driver by hand.
+- **Does a late acceptance count if nobody else has taken the ride?** Here it doesn't, but a
+  coordinator can still book that driver by hand. The exception is a crash or a failed save just after
+  the offer is written. It then counts as unwritten, so the next command gives it a new deadline.
 - **Is an unanswered offer a commitment?** Here it is, so that a driver can accept all that they
   have been offered.
 - **Who empties an outbox?** Something else. The program only writes text files there.
+- **Should a broken outbox cost its driver their turn?** Here the ride stays with them, and on the call
+  list, until the pickup. It could go to the next driver instead.
+- **Should a wrong clock be put right afterward?** Here one command with the clock far ahead ends every
+  offer and booking for good. Those drivers stay on the day sheet, but can't decline, and can give up
+  room that the ride needs. Each such ride has to be cancelled and entered again. Reopening them would
+  mend that, but a clock that was far behind would then reopen past rides.
+- **Can a ride that's over be cancelled?** Here it can, as the only way to correct the record. So a
+  mistyped number erases who drove it, and writes to them. It could be refused, as `decline` is.
+- **Is `busy` a commitment?** Here it only takes free hours back, so a later `free` that covers the
+  same time undoes it without a word. It could stand until it's removed by itself.
+- **Can a ride need no room?** Here `--seats 0` is taken without a wheelchair, as for an errand, and any
+  driver can be asked. Refusing it would catch a forgotten `--wheelchairs`.
+- **Can two passengers share a name and a place?** Here the second is refused if their hours overlap,
+  even with another phone number, until the name or the place is typed more fully.
+- **Should the day sheet print when the disk is full?** Here no command runs until what's overdue has
+  been saved. It could print the last saved state with a warning.
+- **How long should a command wait for the lock?** Here it waits silently for as long as it takes, so a
+  command that's suspended while it has the lock stops everyone. It could give up with exit code 3.
 
 ## Rules that must always hold
 1. A ride never has two drivers, even when a late acceptance races with the next offer.

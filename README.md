@@ -53,11 +53,13 @@ These hold of the scheme as one command changes it.
 - Nobody holds an offer or a coming booking that overlaps another of their offers or rides.
 - Whoever holds an offer or a coming booking has the seats and the wheelchair room for it. An offer
   also lies within their free hours.
+- A driver's vehicle is the one that was last entered for them.
 - A ride has at most one driver. It only gets one by an acceptance of that driver's own open offer,
   before the deadline, or by being assigned while it has none. It only loses one if that driver
   declines, or it's cancelled.
 - No ride is removed, and only cancelling calls one off. The calls to make are the rides with no
   driver or offer, and the offers that are unsent or within 24 hours of the pickup, earliest first.
+  Each is listed for the right one of those reasons.
 - The drivers worth ringing are those who have the room, haven't declined and have no clashing
   booking, least recent mileage first. Printing these two lists is only tested.
 
@@ -65,6 +67,11 @@ These hold of the scheme as one command changes it.
 - Only catching up makes offers. It leaves none overdue, and no ride waiting before its pickup while
   a suitable driver could be asked. A driver is only marked as having had their turn when they
   decline, or their offer runs out.
+- A new offer lasts for the answer time, or until the pickup if that's sooner. Once it's recorded as
+  written its deadline never moves, and the first catch-up from that deadline on ends the driver's turn.
+  The extra time for an offer that couldn't be written is only tested.
+- An offer only ends early if its ride is accepted, declined, assigned or cancelled, or if its driver
+  is assigned a clashing ride or no longer has the room or the free hours.
 - Each offer goes to a suitable driver. One with less recent mileage is only passed over, and a ride
   only goes without, if that driver holds a clashing ride that they had already or whose pickup is no
   later.
@@ -75,6 +82,8 @@ These hold of the scheme as one command changes it.
 **Messages**
 - Whoever gains or loses an offer or a ride is owed a message until one has been written. Each unsent
   message names a real ride and driver, agrees with that ride's status, and has its own number.
+- A command that's done has tried to write every message that's owed. That a delay ends in exit code 4
+  is only tested.
 - A booking only goes to the outbox of the ride's own driver. No other letter depends on any
   passenger's name or phone number. That doesn't cover a name that's typed into `--from` or `--to`.
 
@@ -82,7 +91,8 @@ These hold of the scheme as one command changes it.
 - The folder's files can only be reached while its lock is held. A command takes the lock once, for
   itself alone, and before it reads the clock.
 - Every command starts on a scheme that has caught up to that time, and catches up again before its
-  own change is saved.
+  own change is saved. What's saved has the drivers, requests, bookings and cancellations that the
+  command left.
 - A save, unless nothing has changed, comes before any message is written, and before a command is
   reported as done. What a save puts on the disk, and whether it survives a crash, is only tested.
 
@@ -92,17 +102,21 @@ also don't rule out a panic.
 ## What's checked whenever the scheme is read
 A file is reported as damaged, and left alone, if it has overlapping rides, a driver without the room,
 an offer outside free hours, free hours out of order, a ride held by an unknown driver, an unsent
-message that breaks the rule above, or a message number so large that they could run out.
+message that breaks the rule above, or a message number so large that they could run out. Rides that are
+over aren't checked for room, or against each other.
 
 ## What's only tested
 - Commands that run at once act as if in turn. Pairs are interleaved at each file operation in a
   simulation, and real processes race for offers as they run out.
 - A kill, a power cut or a failing disk leaves each kind of command that changes the scheme done or
   not done, and its messages still arrive.
-- Ties, deadlines, withdrawn offers, what each driver is told and the rides on the printed call list
+- Ties, extended deadlines, what each driver is told and the rides on the printed call list
   agree with a plain model, as miles grow old and outboxes break.
+- A journey that's entered twice is recognized, whatever its capitals, spaces and punctuation.
 - Symbolic links in the folder aren't followed.
+- No number in a saved scheme makes a command panic, at the edges that were tried.
 - A scheme that the first version saved is still read. Stet can't compare saved types whose claims have
   messages, so after a change to them `stet accept` needs `saved:same`, and this test is the only check.
-- The command line, UK time, the printed lists and letters, and file modes. No test uses two logins.
+- The command line, UK time, the printed lists and letters, and file modes, with and without a default
+  ACL. No test uses two logins.
 - With 200 drivers and 31,000 rides every command works. Each took under a second when measured.

@@ -53,7 +53,7 @@ pub type Scheme {
   },
     "an offer is outside its driver's free hours, or outlasts the pickup"
 
-  // A ride that's over keeps its driver, who is named on the day sheet.
+  // The day sheet can still name the driver of a ride that's over.
   claim every ride in @rides {
     if ride.status is :over(name) { @drivers.has(name) }
   },
