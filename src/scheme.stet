@@ -678,8 +678,6 @@ fn Scheme.close_all_overdue(edit self, now: Moment) {
   claim every index, ride in @rides { keeps_to_deadline(old self, index, ride, now) }
 
   for index in 0..@rides.size {
-    invariant @rides.size == was.size
-    invariant every at in 0..index { keeps_to_deadline(old self, at, @rides[at], now) }
     invariant every at in index..was.size {
       identical(@rides[at], was[at])
         and every name: Name { @post.owes(name, at) == (old @post).owes(name, at) }
