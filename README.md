@@ -67,7 +67,7 @@ These hold of the scheme as one command changes it.
 - Only catching up makes offers. It leaves none overdue, and no ride waiting before its pickup while
   a suitable driver could be asked. A driver is only marked as having had their turn when they
   decline, or their offer runs out.
-- A new offer lasts for the answer time, or until the pickup if that's sooner. Once it's recorded as
+- A new offer lasts for the answer time, or until the pickup if that's sooner. While it's recorded as
   written its deadline never moves, and the first catch-up from that deadline on ends the driver's turn.
   The extra time for an offer that couldn't be written is only tested.
 - An offer only ends early if its ride is accepted, declined, assigned or cancelled, or if its driver
