@@ -431,6 +431,26 @@ test "a ride that's over can't be given back, or to another driver" with scenari
   })
 }
 
+// Runs one command with the clock a year ahead, and then puts the clock right.
+fn run_with_wrong_clock(arguments: Str) {
+  move_clock(24h * 365)
+  _ = output_of(arguments)
+  move_clock(24h * -365)
+}
+
+test "a booking is still to come once a wrong clock has been put right" with scenarios {
+  with_open_offer(() => {
+    _ = output_of("accept 1 ann")
+    run_with_wrong_clock("expire")
+    expect_refusal(
+      each("change-driver ann --seats 0", "busy ann 2027-01-08 14:30-16:00", "assign 1 bob"),
+      "ann is booked for ride 1, and has to decline it first",
+    )
+    expect output_of("assign 1 ann").contains("booked with ann")
+    expect output_of("decline 1 ann").contains("offered to bob")
+  })
+}
+
 test "a new phone number leaves the driver's vehicle and offer alone" with scenarios {
   with_open_offer(() => {
     expect output_of("change-driver ann --phone 09") == "ann is on 09, and has room for 3 seats.\n"
