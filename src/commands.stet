@@ -1,9 +1,9 @@
 // The command line, and what each command does to the scheme and prints.
 import cli
 import time { Date }
-import ./drivers { Line, Miles, Name, Room }
+import ./drivers { Driver, Line, Miles, Name, Room }
 import ./reports
-import ./rides { Request }
+import ./rides { Request, Ride }
 import ./scheme { AnswerTime, Refusal, Scheme }
 import ./spans { Span }
 import ./uk_time { ClockRange, date_of, days_after, span_text }
@@ -67,7 +67,34 @@ pub Repeat is cli.Cli
 pub Setup is cli.Cli
 pub NewDriver is cli.Cli
 
+// Of the room and the free hours that the ride needs, the driver still has all that they had.
+spec fn gives_up_nothing(was: Driver, driver: Driver, ride: Ride) -> Bool {
+  needs = ride.request.needs
+  driver.vehicle.seats >= min(needs.seats, was.vehicle.seats)
+    and driver.vehicle.wheelchairs >= min(needs.wheelchairs, was.vehicle.wheelchairs)
+    and every moment: Moment {
+      if ride.request.hours.has(moment) and was.free.has(moment) { driver.free.has(moment) }
+    }
+}
+
 pub fn run(command: Command, edit scheme: Scheme, now: Moment) -> Text {
+  spec was = old scheme
+
+  // No command takes away what a coming ride needs of its driver, whatever the clock said earlier.
+  claim every ride in was.rides {
+    if ride.driver() is some(name) and now < ride.request.hours.end {
+      gives_up_nothing(was.drivers[name], scheme.drivers[name], ride)
+    }
+  }
+
+  // And its driver can always give it back.
+  claim if command is :decline(number, name)
+      and was.rides.get(number - 1) is some(ride)
+      and ride.driver() == name
+      and now < ride.request.hours.end {
+    succeeds and scheme.rides[number - 1].driver() is none
+  }
+
   match command {
     :init(_) => panic("init has no scheme to run on, so main handles it")
     :add_driver(name, new) => {

@@ -31,9 +31,13 @@ table Beginning    | hour: Int {
   near_midnight    | 47
 }
 
+const far_ahead = 1000
+
 type Step =
   | request(Slot, Load)
   | wait(Few)
+  | set_clock(Beginning)
+  | run_far_ahead  // One command runs with the clock past every ride, and it's then put right.
   | accept(Few, Who)
   | decline(Few, Who)
   | assign(Few, Who)
@@ -76,6 +80,7 @@ data Trip {
   deadline: Int = 0,
   is_offer_written: Bool = false,
   driver: Who? = none,
+  was_once_over: Bool = false,  // This is saved, but none of the model's rules looks at it.
   is_cancelled: Bool = false,
   passed: Set<Who> = Set(),
   declined: Set<Who> = Set(),
@@ -103,8 +108,13 @@ fn Model.can_be_asked(self, who: Who, trip: Trip) -> Bool {
 
 fn Model.catch_up(edit self) {
   for edit trip in @trips {
+    trip.was_once_over =
+      trip.driver is not none and (trip.was_once_over or trip.slot.after() <= @now)
     who = trip.asked else continue
-    if not trip.is_offer_written { trip.deadline = min(@now + 4, trip.slot.first()) }
+    if not trip.is_offer_written {
+      trip.deadline = max(trip.deadline, min(@now + 4, trip.slot.first()))
+    }
+
     if trip.deadline <= @now {
       trip.passed.add(who)
       trip.asked = none
@@ -157,6 +167,12 @@ fn Model.apply(edit self, step: Step) -> Bool {
       @trips.push(Trip { slot, load })
     }
     :wait(hours) => @now += hours * hours
+    :set_clock(beginning) => @now = beginning.hour
+    :run_far_ahead => {
+      @now = far_ahead
+      @catch_up()
+      @now = now
+    }
     :accept(i, who) => {
       if @trips[i].asked != who { return @trips[i].driver == who }
       @trips[i] = Trip { ..@trips[i], asked: none, driver: who }
@@ -213,9 +229,9 @@ fn Model.bookings(self, who: Who) -> List<Trip> {
   @trips.filter(trip => trip.driver == who and @now < trip.slot.after())
 }
 
-fn Trip.status(self, now: Int) -> Status {
+fn Trip.status(self) -> Status {
   if @driver is some(who) {
-    return if now < @slot.after() { :booked(who.name) } else { :over(who.name) }
+    return if @was_once_over { :over(who.name) } else { :booked(who.name) }
   }
 
   if @asked is some(who) { return :offered(who.name, at(@deadline)) }
@@ -302,7 +318,8 @@ fn take_step(edit scheme: Scheme, step: Step, now: Moment) {
       hours = between(slot.first(), slot.after())
       _ = scheme.add_ride(request_for("passenger {scheme.rides.size}", hours, needs), now)
     }
-    :wait(_) | :set_outbox(_, _) => {}
+    :wait(_) | :set_clock(_) | :set_outbox(_, _) => {}
+    :run_far_ahead => scheme.catch_up(at(far_ahead))
     :accept(i, who) => scheme.accept(i, who.name, now)
     :decline(i, who) => scheme.decline(i, who.name)
     :assign(i, who) => scheme.assign(i, who.name)
@@ -356,7 +373,7 @@ test "the scheme, the outboxes and the call list agree with a plain model" (
     take_step(edit scheme, step, at(model.now)) catch _ { was_allowed = false }
     scheme.catch_up(at(model.now))
     expect was_allowed == is_allowed
-    expect scheme.rides.map(ride => ride.status) == model.trips.map(trip => trip.status(model.now))
+    expect scheme.rides.map(ride => ride.status) == model.trips.map(trip => trip.status())
 
     reachable = Who.all.filter(who => not model.volunteers[who].has_broken_outbox)
     written = scheme.post.unsent.filter(message => reachable.any(who => who.name == message.driver))
@@ -371,7 +388,8 @@ test "the scheme, the outboxes and the call list agree with a plain model" (
     for i, trip in model.trips {
       for who in reachable {
         // A driver isn't written to when a ride is over, so this is its status before then.
-        truth: Status? = if (trip.asked else trip.driver) == who { trip.status(0) } else { none }
+        status = Trip { ..trip, was_once_over: false }.status()
+        truth: Status? = if (trip.asked else trip.driver) == who { status } else { none }
         expect belief(who.name, latest.get((who.name, i))) == truth
       }
     }
