@@ -14,10 +14,6 @@
 - **Who empties an outbox?** Something else. The program only writes text files there.
 - **Should a broken outbox cost its driver their turn?** Here the ride stays with them, and on the call
   list, until the pickup. It could go to the next driver instead.
-- **Should a wrong clock be put right afterward?** Here one command with the clock far ahead ends every
-  offer and booking for good. Those drivers stay on the day sheet, but can't decline, and can give up
-  room that the ride needs. Each such ride has to be cancelled and entered again. Reopening them would
-  mend that, but a clock that was far behind would then reopen past rides.
 - **Can a ride that's over be cancelled?** Here it can, as the only way to correct the record. So a
   mistyped number erases who drove it, and writes to them. It could be refused, as `decline` is.
 - **Is `busy` a commitment?** Here it only takes free hours back, so a later `free` that covers the
@@ -39,6 +35,7 @@
 5. No ride is forgotten. Until it is cancelled, it has a driver, is on offer or is on the call list.
 6. A crash or a second command at the same moment loses nothing that was reported as done, and no
    driver is told something that wasn't saved.
+7. A driver can't give up room that their coming ride needs, whatever the clock said earlier.
 
 ## Other rules
 - A driver is suitable if their free hours cover the whole ride, they have the room, they have no
@@ -68,4 +65,7 @@
 - An outbox has to be a real folder. Symbolic links inside the scheme's folder aren't followed.
 - A saved scheme that breaks a rule, as after an edit by hand, isn't repaired. Every command that reads
   it stops with exit code 3 until it's mended.
-- The computer's clock is trusted. Putting it back doesn't reopen an offer, or a ride that's over.
+- A ride with a driver is over only while the present clock says that its hours have ended. Otherwise
+  every command treats it as a coming booking.
+- A driver who gave up a ride's room while a wrong clock had it over keeps the ride until they decline.
+  They can't give up any more of what it needs, but their other details can be changed.

@@ -38,6 +38,11 @@ If coordinators have their own logins, give them a group, and make its folder wi
 whatever the umask or default ACL. A file that exists already keeps its permissions. Messages are text
 files in outbox/DRIVER/, which can be removed once passed on.
 
+If a command runs with the clock ahead, bookings carry on as before once it's put right. But offers that
+ran out under the wrong clock stay run out: those drivers aren't asked again, and need `assign`. And
+while that clock says that a ride is over, its driver can give up the room or the hours for it. They
+stay on the day sheet until they decline.
+
 | Exit code | Meaning |
 |-|-|
 | 0 | Done. |

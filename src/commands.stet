@@ -78,6 +78,7 @@ spec fn gives_up_nothing(was: Driver, driver: Driver, ride: Ride) -> Bool {
 }
 
 pub fn run(command: Command, edit scheme: Scheme, now: Moment) -> Text {
+  proved require scheme.is_caught_up(now)
   spec was = old scheme
 
   // No command takes away what a coming ride needs of its driver, whatever the clock said earlier.
@@ -109,7 +110,7 @@ pub fn run(command: Command, edit scheme: Scheme, now: Moment) -> Text {
         wheelchairs: change.wheelchairs else driver.vehicle.wheelchairs,
       }
 
-      scheme.change_driver(name, phone, vehicle)
+      scheme.change_driver(name, phone, vehicle, now)
       "{name} is on {phone}, and has room for {vehicle}.\n"
     }
     :miles(name, date, miles) => {
@@ -124,7 +125,7 @@ pub fn run(command: Command, edit scheme: Scheme, now: Moment) -> Text {
     }
     :busy(name, date, hours, repeat) => {
       spans = repeat.spans(date, hours)
-      scheme.mark_busy(name, spans)
+      scheme.mark_busy(name, spans, now)
       "{name} is busy {repeats_text(spans)}.\n"
     }
     :request(date, hours, new) => {
@@ -136,11 +137,11 @@ pub fn run(command: Command, edit scheme: Scheme, now: Moment) -> Text {
       outcome(edit scheme, ride - 1, now)
     }
     :decline(ride, name) => {
-      scheme.decline(ride - 1, name)
+      scheme.decline(ride - 1, name, now)
       outcome(edit scheme, ride - 1, now)
     }
     :assign(ride, name) => {
-      scheme.assign(ride - 1, name)
+      scheme.assign(ride - 1, name, now)
       outcome(edit scheme, ride - 1, now)
     }
     :cancel(ride) => {

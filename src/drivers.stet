@@ -35,6 +35,11 @@ pub Room is Shown {
   }
 }
 
+// Returns the part of these needs that the vehicle meets.
+pub fn Room.met_by(self, vehicle: Room) -> Room {
+  Room { seats: min(@seats, vehicle.seats), wheelchairs: min(@wheelchairs, vehicle.wheelchairs) }
+}
+
 pub type Miles = u16
 
 pub data Driver {

@@ -451,6 +451,39 @@ test "a booking is still to come once a wrong clock has been put right" with sce
   })
 }
 
+test "a driver whose room went under a wrong clock can decline, but can't give up more"
+    with scenarios {
+  with_scheme(() => {
+    enter_drivers()
+    for name in ["ann", "bob"] { _ = output_of("change-driver {name} --wheelchairs 2") }
+    _ = output_of(request("Kitto", "2027-01-08 14:00-15:00", "--seats 1 --wheelchairs 2"))
+    _ = output_of("accept 1 ann")
+    run_with_wrong_clock("change-driver ann --wheelchairs 0")
+
+    _ = output_of("miles ann 2027-01-06 12")
+    _ = output_of("free ann 2027-01-09 09:00-17:00")
+    _ = output_of("busy ann 2027-01-08 09:00-14:00")
+    _ = output_of("change-driver ann --phone 09 --seats 1")
+    _ = output_of("change-driver ann --wheelchairs 1")
+    for less in ["--seats 0", "--wheelchairs 0"] {
+      expect_refusal(
+        "change-driver ann {less}",
+        "ann is booked for ride 1, and has to decline it first",
+      )
+    }
+
+    expect output_of("decline 1 ann").contains("offered to bob")
+  })
+}
+
+test "an offer that ran out under a wrong clock stays run out" with scenarios {
+  with_open_offer(() => {
+    run_with_wrong_clock("expire")
+    expect_refusal("accept 1 ann", "too late: the offer of ride 1 to ann has run out")
+    expect output_of("sheet 2027-01-08").contains("offered to bob")
+  })
+}
+
 test "a new phone number leaves the driver's vehicle and offer alone" with scenarios {
   with_open_offer(() => {
     expect output_of("change-driver ann --phone 09") == "ann is on 09, and has room for 3 seats.\n"

@@ -321,17 +321,17 @@ fn take_step(edit scheme: Scheme, step: Step, now: Moment) {
     :wait(_) | :set_clock(_) | :set_outbox(_, _) => {}
     :run_far_ahead => scheme.catch_up(at(far_ahead))
     :accept(i, who) => scheme.accept(i, who.name, now)
-    :decline(i, who) => scheme.decline(i, who.name)
-    :assign(i, who) => scheme.assign(i, who.name)
+    :decline(i, who) => scheme.decline(i, who.name, now)
+    :assign(i, who) => scheme.assign(i, who.name, now)
     :cancel(i) => scheme.cancel(i)
     :set_miles(who, day, miles) =>
       scheme.set_miles(who.name, date_of(at(24 * day.number)), u16(miles), date_of(now))
     :set_vehicle(who, vehicle) => {
       room = Room { seats: u8(vehicle.seats), wheelchairs: u8(vehicle.wheelchairs) }
-      scheme.change_driver(who.name, "01", room)
+      scheme.change_driver(who.name, "01", room, now)
     }
     :free(who, slot) => scheme.mark_free(who.name, [between(slot.first(), slot.after())])
-    :busy(who, slot) => scheme.mark_busy(who.name, [between(slot.first(), slot.after())])
+    :busy(who, slot) => scheme.mark_busy(who.name, [between(slot.first(), slot.after())], now)
   }
 }
 

@@ -12,7 +12,10 @@ pub type Status =
   | waiting
   | offered(driver: Name, deadline: Moment)
   | booked(driver: Name)
-  | over(driver: Name)  // It was booked, and its hours have passed.
+  // It's booked, and some command has run after its hours. That only spares it the checks on a
+  // saved scheme's bookings. The clock may have been wrong, so ask `Ride.is_over` whether it's over
+  // now.
+  | over(driver: Name)
   | cancelled
 
 // Why a driver who was asked isn't asked again.
@@ -51,8 +54,13 @@ pub fn Ride.is_offered_to(self, name: Name) -> Bool {
   @status is :offered(driver, _) and driver == name
 }
 
-pub fn Ride.is_booked_with(self, name: Name) -> Bool {
-  @status is :booked(driver) and driver == name
+// A ride that has no driver is missed, and never over.
+pub fn Ride.is_over(self, now: Moment) -> Bool {
+  @driver() is not none and @request.hours.end <= now
+}
+
+pub fn Ride.is_coming_for(self, name: Name, now: Moment) -> Bool {
+  now < @request.hours.end and @driver() == name
 }
 
 // Two coordinators may take the same call. Entered twice, the journey would get two drivers.

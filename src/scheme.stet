@@ -18,7 +18,8 @@ pub type Scheme {
 }
   claim @answer_time >= 1s, "the answer time is under a second"
 
-  // Whoever is offered or booked for a ride has the seats and the wheelchair room for it.
+  // Whoever is offered or booked for a ride has the seats and the wheelchair room for it. Once it
+  // has been over they may not, and `change_driver` says what they have to keep.
   claim every ride in @rides {
     if ride.status is :offered(name, _) | :booked(name) {
       @drivers.get(name) is some(driver)
@@ -277,12 +278,14 @@ pub fn Scheme.add_driver(edit self, name: Name, phone: Line, vehicle: Room) {
   @drivers[name] = Driver { phone, vehicle }
 }
 
-pub fn Scheme.change_driver(edit self, name: Name, phone: Line, vehicle: Room) {
+// Room that went while a wrong clock had the ride over doesn't stand in the way of other changes.
+pub fn Scheme.change_driver(edit self, name: Name, phone: Line, vehicle: Room, now: Moment) {
+  proved require @is_caught_up(now)
   claim succeeds
-    == (@drivers.has(name) and every ride in old @rides {
-      if ride.is_booked_with(name) {
-        ride.request.needs.seats <= vehicle.seats
-          and ride.request.needs.wheelchairs <= vehicle.wheelchairs
+    == ((old @drivers).get(name) is some(was) and every ride in old @rides {
+      if ride.driver() == name and now < ride.request.hours.end {
+        min(ride.request.needs.seats, was.vehicle.seats) <= vehicle.seats
+          and min(ride.request.needs.wheelchairs, was.vehicle.wheelchairs) <= vehicle.wheelchairs
       }
     })
 
@@ -298,7 +301,10 @@ pub fn Scheme.change_driver(edit self, name: Name, phone: Line, vehicle: Room) {
       or (was.asked() == name and not @drivers[name].has_room_for(was.request.needs))
   }
 
-  @replace_driver(name, Driver { ..@driver(name), phone, vehicle })
+  had = @driver(name).vehicle
+  driver = Driver { ..@driver(name), phone, vehicle }
+  @refuse_if_booked(name, now, ride => not driver.has_room_for(ride.request.needs.met_by(had)))
+  @replace_driver(name, driver)
 }
 
 // Replaces any figure for that day, so a mistake can be corrected, and a repeat does no harm.
@@ -343,10 +349,12 @@ pub fn Scheme.mark_free(edit self, name: Name, spans: [Span]) {
   @replace_driver(name, driver)
 }
 
-pub fn Scheme.mark_busy(edit self, name: Name, spans: [Span]) {
+pub fn Scheme.mark_busy(edit self, name: Name, spans: [Span], now: Moment) {
   claim succeeds
     == (@drivers.has(name) and not any ride in old @rides {
-      ride.is_booked_with(name) and spans.any(span => ride.request.hours.overlaps(span))
+      ride.driver() == name
+        and now < ride.request.hours.end
+        and spans.any(span => ride.request.hours.overlaps(span))
     })
 
   claim if succeeds {
@@ -370,7 +378,7 @@ pub fn Scheme.mark_busy(edit self, name: Name, spans: [Span]) {
           and not spans[..done].any(removed => removed.has(moment)))
     }
 
-    @refuse_if_booked(name, ride => ride.request.hours.overlaps(span))
+    @refuse_if_booked(name, now, ride => ride.request.hours.overlaps(span))
     driver.free.remove(span)
   }
 
@@ -378,15 +386,25 @@ pub fn Scheme.mark_busy(edit self, name: Name, spans: [Span]) {
 }
 
 // A passenger is counting on a booking, so no other change undoes one as a side effect.
-fn Scheme.refuse_if_booked(self, name: Name, is_affected: fn(Ride) -> Bool) {
-  if @rides.find_where(ride => ride.is_booked_with(name) and is_affected(ride)) is some(index) {
+fn Scheme.refuse_if_booked(self, name: Name, now: Moment, is_affected: fn(Ride) -> Bool) {
+  if @rides.find_where(ride => ride.is_coming_for(name, now) and is_affected(ride)) is some(index) {
     fail Refusal.is_booked(name, index)
   }
 }
 
 // Withdraws any offer that no longer suits the driver.
 fn Scheme.replace_driver(edit self, name: Name, driver: Driver) {
-  @refuse_if_booked(name, ride => not driver.has_room_for(ride.request.needs))
+  proved require every ride in @rides {
+    if ride.status == :booked(name) { driver.has_room_for(ride.request.needs) }
+  }
+
+  claim @drivers.has(name) and identical(@drivers[name], driver)
+  claim keeps_other_entries(old @drivers, @drivers, name)
+  claim every at, was in old @rides {
+    keeps_offer(old @rides, @rides, at)
+      or (was.asked() == name and not driver.can_drive(was.request.hours, was.request.needs))
+  }
+
   for index in 0..@rides.size {
     request = @rides[index].request
     still_suits = driver.can_drive(request.hours, request.needs)
@@ -761,11 +779,15 @@ pub fn Scheme.accept(edit self, index: Size, name: Name, now: Moment) {
 
 // Turns down an offer, or gives back a booking. A refusal that comes after its offer has run out
 // only notes that there's no use in ringing that driver.
-pub fn Scheme.decline(edit self, index: Size, name: Name) {
+pub fn Scheme.decline(edit self, index: Size, name: Name, now: Moment) {
   claim succeeds
     == (@drivers.has(name)
       and old @rides.get(index) is some(was)
-      and if was.holder() == name { was.status is not :over(_) } else { was.passes.has(name) })
+      and if was.driver() == name {
+        now < was.request.hours.end
+      } else {
+        was.asked() == name or was.passes.has(name)
+      })
 
   // It costs nobody else their turn.
   claim every at in 0..@rides.size { at == index or keeps_offer(old @rides, @rides, at) }
@@ -789,7 +811,7 @@ pub fn Scheme.decline(edit self, index: Size, name: Name) {
   _ = @driver(name)
   ride = @ride(index)
   if ride.holder() == name {
-    if ride.status is :over(_) { fail Refusal.is_over(index) }
+    if ride.is_over(now) { fail Refusal.is_over(index) }
     @post.tell(name, index, :declined)
     @rides[index].status = :waiting
   } else if not ride.passes.has(name) {
@@ -800,7 +822,7 @@ pub fn Scheme.decline(edit self, index: Size, name: Name) {
 }
 
 // Books a driver who has said yes on the phone, whatever their free hours and place in line.
-pub fn Scheme.assign(edit self, index: Size, name: Name) {
+pub fn Scheme.assign(edit self, index: Size, name: Name, now: Moment) {
   // Any driver who has the room, and hasn't agreed to another ride then, can have a driverless one.
   claim if @drivers.get(name) is some(driver)
       and old @rides.get(index) is some(was)
@@ -809,6 +831,11 @@ pub fn Scheme.assign(edit self, index: Size, name: Name) {
       == (driver.has_room_for(was.request.needs) and every other in old @rides {
         not (other.driver() == name and other.request.hours.overlaps(was.request.hours))
       })
+  }
+
+  // Assigning a driver their own ride is the same as doing it once, until it's over.
+  claim if old @rides.get(index) is some(was) and was.driver() == name {
+    succeeds == (now < was.request.hours.end) and identical(self, old self)
   }
 
   // It never takes a ride from another driver.
@@ -828,10 +855,10 @@ pub fn Scheme.assign(edit self, index: Size, name: Name) {
 
   request = copy @ride(index).request
   has_room = @driver(name).has_room_for(request.needs)
+  if @rides[index].is_over(now) { fail Refusal.is_over(index) }
   match @rides[index].status {
-    :booked(driver) if driver == name => return
-    :booked(driver) => fail Refusal.is_booked(driver, index)
-    :over(_) => fail Refusal.is_over(index)
+    :booked(driver) | :over(driver) if driver == name => return
+    :booked(driver) | :over(driver) => fail Refusal.is_booked(driver, index)
     :cancelled => fail Refusal.is_cancelled(index)
     :waiting | :offered(_, _) => {}
   }

@@ -34,7 +34,7 @@ test "after a long idle spell the next driver has a full turn, but not past the 
 
 test "a driver needs room, and free hours that cover the whole ride" {
   var scheme = scheme_of([("ann", car, 1), ("bob", van, 2), ("cat", van, 3)])
-  scheme.mark_busy("bob", [between(51, 53)])
+  scheme.mark_busy("bob", [between(51, 53)], at(0))
   scheme.enter(between(50, 52), one_wheelchair)
   scheme.enter(between(60, 62), Room { seats: 2, wheelchairs: 1 })
   expect scheme.rides.map(ride => ride.status) == [:offered("cat", at(4)), :waiting]
@@ -55,15 +55,15 @@ test "an offer that no longer suits is withdrawn, and can be made again" {
   var scheme = scheme_of([("ann", van, 1)])
   scheme.enter(between(50, 52), one_wheelchair)
   if each(true, false) {
-    scheme.change_driver("ann", "01", car)
+    scheme.change_driver("ann", "01", car, at(1))
   } else {
-    scheme.mark_busy("ann", [between(51, 52)])
+    scheme.mark_busy("ann", [between(51, 52)], at(1))
   }
 
   catch_up_and_send(edit scheme, at(1))
   expect scheme.rides[0].status == :waiting
 
-  scheme.change_driver("ann", "01", van)
+  scheme.change_driver("ann", "01", van, at(2))
   scheme.mark_free("ann", [between(51, 52)])
   catch_up_and_send(edit scheme, at(2))
   expect scheme.rides[0].status == :offered("ann", at(6))
@@ -84,13 +84,16 @@ test "a booking blocks a change of vehicle or hours until it's over" {
   var scheme = scheme_of([("ann", van, 1)])
   scheme.enter(between(50, 52), one_wheelchair)
   scheme.accept(0, "ann", at(1))
-  expect scheme.change_driver("ann", "01", car) fails Refusal.is_booked("ann", 0)
-  expect scheme.mark_busy("ann", [between(1, 2), between(51, 60)]) fails Refusal.is_booked("ann", 0)
+  expect scheme.change_driver("ann", "01", car, at(1)) fails Refusal.is_booked("ann", 0)
+  expect scheme.mark_busy("ann", [between(1, 2), between(51, 60)], at(1)) fails Refusal.is_booked(
+    "ann",
+    0,
+  )
   expect scheme.drivers["ann"].free.covers(between(0, 100))
 
   catch_up_and_send(edit scheme, at(52))
-  scheme.change_driver("ann", "01", car)
-  expect scheme.decline(0, "ann") fails Refusal.is_over(0)
+  scheme.change_driver("ann", "01", car, at(52))
+  expect scheme.decline(0, "ann", at(52)) fails Refusal.is_over(0)
 }
 
 test "an offer that was never written doesn't use up the driver's turn" {
