@@ -231,7 +231,7 @@ fn Model.bookings(self, who: Who) -> List<Trip> {
 
 fn Trip.status(self) -> Status {
   if @driver is some(who) {
-    return if @was_once_over { :over(who.name) } else { :booked(who.name) }
+    return if @was_once_over { :once_over(who.name) } else { :booked(who.name) }
   }
 
   if @asked is some(who) { return :offered(who.name, at(@deadline)) }

@@ -39,7 +39,7 @@ fn status_text(scheme: Scheme, ride: Ride) -> Text {
   match ride.status {
     :waiting => "NO DRIVER"
     :offered(name, deadline) => "offered to {name} until {moment_text(deadline)}"
-    :booked(name) | :over(name) => contact(scheme, name)
+    :booked(name) | :once_over(name) => contact(scheme, name)
     :cancelled => "cancelled"
   }
 }
@@ -73,7 +73,7 @@ pub fn day_sheet(scheme: Scheme, date: Date) -> Text {
 
 pub fn ride_line(scheme: Scheme, index: Size) -> Text {
   ride = scheme.rides[index]
-  verb = if ride.status is :booked(_) | :over(_) { "booked with " } else { "" }
+  verb = if ride.status is :booked(_) | :once_over(_) { "booked with " } else { "" }
   "Ride {index + 1}, {span_text(ride.request.hours)}: {verb}{status_text(scheme, ride)}\n"
 }
 

@@ -13,10 +13,11 @@ pub type Status =
   | offered(driver: Name, deadline: Moment)
   | booked(driver: Name)
   // It's booked, and some command has run after its hours. That only spares it the checks on a
-  // saved scheme's bookings. The clock may have been wrong, so ask `Ride.is_over` whether it's over
-  // now.
-  | over(driver: Name)
+  // saved scheme's bookings. The clock may have been wrong, so commands go by `Ride.is_over`.
+  | once_over(driver: Name)
   | cancelled
+
+pub Status is Json { once_over as "over" }
 
 // Why a driver who was asked isn't asked again.
 pub type Pass = no_answer | declined
@@ -30,17 +31,17 @@ pub fn Ride.holder(self) -> Name? {
   claim result == (@driver() else @asked())
 
   match @status {
-    :offered(driver, _) | :booked(driver) | :over(driver) => driver
+    :offered(driver, _) | :booked(driver) | :once_over(driver) => driver
     :waiting | :cancelled => none
   }
 }
 
 // Returns the driver who has agreed to this ride.
 pub fn Ride.driver(self) -> Name? {
-  claim if @status is :booked(name) | :over(name) { result == name } else { result is none }
+  claim if @status is :booked(name) | :once_over(name) { result == name } else { result is none }
 
   match @status {
-    :booked(driver) | :over(driver) => driver
+    :booked(driver) | :once_over(driver) => driver
     :waiting | :offered(_, _) | :cancelled => none
   }
 }

@@ -37,7 +37,7 @@ pub type Scheme {
         other.request.hours.end <= ride.request.hours.start
           or ride.request.hours.end <= other.request.hours.start
           or other_index == index
-          or not (other.status is :offered(holder, _) | :booked(holder) | :over(holder)
+          or not (other.status is :offered(holder, _) | :booked(holder) | :once_over(holder)
             and holder == name)
       }
     }
@@ -56,7 +56,7 @@ pub type Scheme {
 
   // The day sheet can still name the driver of a ride that's over.
   claim every ride in @rides {
-    if ride.status is :over(name) { @drivers.has(name) }
+    if ride.status is :once_over(name) { @drivers.has(name) }
   },
     "a past ride's driver is unknown"
 
@@ -123,7 +123,7 @@ pub type Scheme {
     keeps_passes((old self).rides, @rides)
   }
 
-  // The rules on room and clashes let off a ride that's over, so only `catch_up` says that one is.
+  // The rules on room and clashes let off a ride that was once over, so only `catch_up` marks one.
   claim every method except [catch_up, close_all_overdue, close_if_overdue] {
     ends_no_ride((old self).rides, @rides)
   }
@@ -180,7 +180,7 @@ spec fn keeps_cancellations(was: [Ride], now: [Ride]) -> Bool {
 
 spec fn ends_no_ride(was: [Ride], now: [Ride]) -> Bool {
   every index, ride in now {
-    ride.status is not :over(_) or was.get(index)?.status is some(:over(_))
+    ride.status is not :once_over(_) or was.get(index)?.status is some(:once_over(_))
   }
 }
 
@@ -578,7 +578,7 @@ fn Scheme.close_if_overdue(edit self, index: Size, now: Moment) {
       @rides[index].passes[name] = :no_answer
       @rides[index].status = :waiting
     }
-    :booked(name) if ride.request.hours.end <= now => @rides[index].status = :over(name)
+    :booked(name) if ride.request.hours.end <= now => @rides[index].status = :once_over(name)
     else => {}
   }
 }
@@ -592,15 +592,17 @@ pub spec fn Scheme.is_caught_up(self, now: Moment) -> Bool {
       :waiting => ride.request.hours.start <= now
         or every name, _ in @drivers { not @is_suitable(name, ride) }
       :booked(_) => now < ride.request.hours.end
-      :over(_) | :cancelled => true
+      :once_over(_) | :cancelled => true
     }
   }
 }
 
-// A ride is only over once its hours are. An offer is only taken from a driver once its time is up,
-// and nobody else loses their turn.
+// A ride is only marked once its hours are over. An offer is only taken from a driver once its time
+// is up, and nobody else loses their turn.
 spec fn closes_only_overdue(was: Ride, ride: Ride, now: Moment) -> Bool {
-  if ride.status is :over(_) and was.status is not :over(_) and now < ride.request.hours.end {
+  if ride.status is :once_over(_)
+      and was.status is not :once_over(_)
+      and now < ride.request.hours.end {
     return false
   }
 
@@ -770,7 +772,7 @@ pub fn Scheme.accept(edit self, index: Size, name: Name, now: Moment) {
       @post.tell(name, index, :booked)
       @rides[index].status = :booked(name)
     }
-    :booked(driver) | :over(driver) if driver == name => {}
+    :booked(driver) | :once_over(driver) if driver == name => {}
     :cancelled => fail Refusal.is_cancelled(index)
     _ if ride.passes.get(name) is some(:no_answer) => fail Refusal.too_late(name, index)
     else => fail Refusal.not_offered(name, index)
@@ -857,8 +859,8 @@ pub fn Scheme.assign(edit self, index: Size, name: Name, now: Moment) {
   has_room = @driver(name).has_room_for(request.needs)
   if @rides[index].is_over(now) { fail Refusal.is_over(index) }
   match @rides[index].status {
-    :booked(driver) | :over(driver) if driver == name => return
-    :booked(driver) | :over(driver) => fail Refusal.is_booked(driver, index)
+    :booked(driver) | :once_over(driver) if driver == name => return
+    :booked(driver) | :once_over(driver) => fail Refusal.is_booked(driver, index)
     :cancelled => fail Refusal.is_cancelled(index)
     :waiting | :offered(_, _) => {}
   }
