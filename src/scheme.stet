@@ -128,6 +128,11 @@ pub type Scheme {
     ends_no_ride((old self).rides, @rides)
   }
 
+  // Two rides that were once over aren't compared on reading, but may still be to come.
+  claim every method {
+    if has_no_double_booking((old self).rides) { has_no_double_booking(@rides) }
+  }
+
   // Whoever gains or loses a ride, or whose offer becomes a booking, is owed a message about it.
   claim every method { tells_of_changes(old self, self) }
 
@@ -181,6 +186,16 @@ spec fn keeps_cancellations(was: [Ride], now: [Ride]) -> Bool {
 spec fn ends_no_ride(was: [Ride], now: [Ride]) -> Bool {
   every index, ride in now {
     ride.status is not :once_over(_) or was.get(index)?.status is some(:once_over(_))
+  }
+}
+
+spec fn has_no_double_booking(rides: [Ride]) -> Bool {
+  every index, ride in rides {
+    every other_index, other in rides {
+      if ride.driver() is some(name) and other.driver() == name and other_index != index {
+        not ride.request.hours.overlaps(other.request.hours)
+      }
+    }
   }
 }
 
