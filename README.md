@@ -33,6 +33,8 @@ rides sheet $day
 `rides expire` only catches up. `rides --help` has the rest: `busy`, `cancel`, `change-driver`,
 `driver` and `drivers`. NOTES.md has the finer rules.
 
+Enter an appointment with `rides busy`. It stands until `rides free` is given `--clear-busy`.
+
 If coordinators have their own logins, give them a group, and make its folder with `install -d -m
 2770 -g GROUP FOLDER` before `rides init`. What the program makes there is for that group alone,
 whatever the umask or default ACL. A file that exists already keeps its permissions. Messages are text

@@ -13,8 +13,8 @@ pub type Command =
   | add_driver(name: Name, NewDriver)  // enter a driver
   | change_driver(name: Name, DriverChange)  // change a driver's phone or vehicle
   | miles(name: Name, date: Date, miles: Miles)  // set the miles that a driver drove on a day
-  | free(name: Name, date: Date, hours: ClockRange, Repeat)  // add to a driver's free hours
-  | busy(name: Name, date: Date, hours: ClockRange, Repeat)  // take some free hours back
+  | free(name: Name, date: Date, hours: ClockRange, Repeat, Freeing)  // add a driver's free hours
+  | busy(name: Name, date: Date, hours: ClockRange, Repeat)  // add a driver's busy hours
   | request(date: Date, hours: ClockRange, NewRide)  // enter a ride
   | accept(ride: RideNumber, name: Name)  // a driver accepts an offer
   | decline(ride: RideNumber, name: Name)  // a driver refuses an offer, or gives a ride back
@@ -52,6 +52,10 @@ pub data Repeat {
   weeks: WeekCount = 1,  // and all of that for N weeks
 }
 
+pub data Freeing {
+  clear_busy: Bool,  // free these hours even where they were entered as busy
+}
+
 pub type RideNumber = Size where it >= 1
 pub type DayCount = Int where 1 <= it <= 366
 pub type WeekCount = Int where 1 <= it <= 53
@@ -64,6 +68,7 @@ pub NewRide is cli.Cli {
 }
 
 pub Repeat is cli.Cli
+pub Freeing is cli.Cli
 pub Setup is cli.Cli
 pub NewDriver is cli.Cli
 
@@ -118,10 +123,10 @@ pub fn run(command: Command, edit scheme: Scheme, now: Moment) -> Text {
       scheme.set_miles(name, date, miles, today)
       "{name}'s recent mileage is {scheme.driver(name).recent_miles(today)}.\n"
     }
-    :free(name, date, hours, repeat) => {
+    :free(name, date, hours, repeat, freeing) => {
       spans = repeat.spans(date, hours)
-      scheme.mark_free(name, spans)
-      "{name} is free {repeats_text(spans)}.\n"
+      scheme.mark_free(name, spans, freeing.clear_busy)
+      "{name} is free {repeats_text(spans)}.\n{reports.still_busy(scheme.driver(name), spans)}"
     }
     :busy(name, date, hours, repeat) => {
       spans = repeat.spans(date, hours)

@@ -46,6 +46,7 @@ pub data Driver {
   phone: Line,
   vehicle: Room,
   free: Hours = Hours.none_yet(),
+  busy: Hours = Hours.none_yet(),
   miles_by_day: Map<Date, Miles> = Map(),
 }
 
@@ -76,6 +77,11 @@ pub fn Driver.has_room_for(self, needs: Room) -> Bool {
   needs.seats <= @vehicle.seats and needs.wheelchairs <= @vehicle.wheelchairs
 }
 
+// No command leaves a moment both free and busy. If an edit by hand does, it's busy.
+pub fn Driver.is_free_for(self, hours: Span) -> Bool {
+  @free.covers(hours) and not @busy.overlaps(hours)
+}
+
 pub fn Driver.can_drive(self, hours: Span, needs: Room) -> Bool {
-  @has_room_for(needs) and @free.covers(hours)
+  @has_room_for(needs) and @is_free_for(hours)
 }

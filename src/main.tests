@@ -88,11 +88,41 @@ test "free hours repeat, join up and can be taken back" with scenarios {
       Free Tue 2027-01-12 09:00-10:00
       Free Tue 2027-01-12 11:00-12:00
       Free Wed 2027-01-13 09:00-12:00
+      Busy Tue 2027-01-12 10:00-11:00
 
       """
     expect_refusal("free bob 2027-01-06 09:00-12:00", "there is no driver called bob")
     expect_bad_usage("free ann 2027-01-06 12:00-09:00", "hours such as 09:00-12:30")
     expect_bad_usage("free ann 2027-03-28 01:30-09:00", "the clocks change on 2027-03-28")
+  })
+}
+
+test "busy hours stand until they're cleared, and are listed until they end" with scenarios {
+  with_scheme(() => {
+    _ = output_of("add-driver ann --phone 01 --seats 3")
+    expect output_of("busy ann 2040-02-14 10:00-12:00")
+      == "ann is busy Tue 2040-02-14 10:00-12:00.\n"
+    expect output_of("free ann 2040-02-07 09:00-17:00 --weeks 2") == """
+      ann is free Tue 2040-02-07 09:00-17:00, and on 1 more day.
+      Still busy Tue 2040-02-14 10:00-12:00
+
+      """
+    expect output_of("free ann 2040-02-14 11:00-13:00 --clear-busy")
+      == "ann is free Tue 2040-02-14 11:00-13:00.\n"
+    expect output_of("driver ann") == """
+      ann, 01, 3 seats
+      Free Tue 2040-02-07 09:00-17:00
+      Free Tue 2040-02-14 09:00-10:00
+      Free Tue 2040-02-14 11:00-17:00
+      Busy Tue 2040-02-14 10:00-11:00
+
+      """
+    expect_bad_usage("busy ann 2040-02-14 10:00-12:00 --clear-busy", "unknown option")
+
+    move_clock_to("2040-02-14T10:59:00Z")
+    expect output_of("driver ann").contains("Busy")
+    move_clock_to("2040-02-14T11:00:00Z")
+    expect not output_of("driver ann").contains("Busy")
   })
 }
 
@@ -358,6 +388,11 @@ test "a saved scheme that breaks a rule is reported and left alone" with scenari
   expect_damage(damage.good, damage.bad, damage.complaint)
 }
 
+test "a saved scheme with an offer in busy hours is reported and left alone" with scenarios {
+  busy = `"busy": {"spans": [{"start": "2027-01-08T14:30:00Z", "end": "2027-01-08T16:00:00Z"}]}`
+  expect_damage(`"phone": "01"`, `"phone": "01", ` + busy, "overlaps its driver's busy hours")
+}
+
 test "a saved scheme with no message numbers left is reported and left alone" with scenarios {
   expect_damage(`"last_number": 20`, `"last_number": 9223372036854775807`, "last_number")
 }
@@ -419,6 +454,24 @@ test "assigning needs room, but not free hours" with scenarios {
     expect_refusal("assign 2 bob", "bob's vehicle doesn't have the room that ride 2 needs")
     _ = output_of("change-driver bob --wheelchairs 1")
     expect output_of("assign 2 bob").contains("booked with bob")
+  })
+}
+
+test "a busy driver isn't asked, but can be assigned, and stays busy" with scenarios {
+  with_scheme(() => {
+    enter_drivers()
+    _ = output_of("busy ann 2027-01-08 14:59-16:00")
+    _ = output_of("free ann 2027-01-08 09:00-17:00")
+    expect output_of(request("Jago", "2027-01-08 14:00-15:00")).contains("offered to bob")
+
+    page = output_of("driver ann")
+    expect page.ends_with("Busy Fri 2027-01-08 14:59-16:00\n")
+    expect output_of("assign 1 ann").contains("booked with ann")
+    expect_refusal(
+      "busy ann 2027-01-07 14:00-15:00 --days 2",
+      "ann is booked for ride 1, and has to decline it first",
+    )
+    expect output_of("driver ann") == page
   })
 }
 

@@ -44,7 +44,7 @@ type Step =
   | cancel(Few)
   | set_miles(Who, Day, Few)
   | set_vehicle(Who, Vehicle)
-  | free(Who, Slot)
+  | free(Who, Slot, clear_busy: Bool)
   | busy(Who, Slot)
   | set_outbox(Who, is_broken: Bool)
 
@@ -214,7 +214,10 @@ fn Model.apply(edit self, step: Step) -> Bool {
       if not @bookings(who).all(trip => vehicle.fits(trip.load)) { return false }
       @volunteers[who].vehicle = vehicle
     }
-    :free(who, slot) => @volunteers[who].busy.retain(hour => not slot.hours().has(hour))
+    // Everyone begins free at all hours, so only the busy ones can change.
+    :free(who, slot, clear_busy) => if clear_busy {
+      @volunteers[who].busy.retain(hour => not slot.hours().has(hour))
+    }
     :busy(who, slot) => {
       if @bookings(who).any(trip => trip.slot.hours().has_any(slot.hours())) { return false }
       @volunteers[who].busy.add_all(slot.hours())
@@ -330,7 +333,8 @@ fn take_step(edit scheme: Scheme, step: Step, now: Moment) {
       room = Room { seats: u8(vehicle.seats), wheelchairs: u8(vehicle.wheelchairs) }
       scheme.change_driver(who.name, "01", room, now)
     }
-    :free(who, slot) => scheme.mark_free(who.name, [between(slot.first(), slot.after())])
+    :free(who, slot, clear_busy) =>
+      scheme.mark_free(who.name, [between(slot.first(), slot.after())], clear_busy)
     :busy(who, slot) => scheme.mark_busy(who.name, [between(slot.first(), slot.after())], now)
   }
 }

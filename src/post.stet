@@ -38,6 +38,14 @@ pub fn Post.tell(edit self, driver: Name, ride: Size, news: News) {
   claim @unsent
     == (old @unsent).filter(message => not (message.ride == ride and message.driver == driver))
       + [Message { number: @last_number, driver, ride, news }]
+  claim every message in @unsent {
+    if message.ride == ride and message.driver == driver {
+      message.news == news
+    } else {
+      (old @unsent).has(message)
+    }
+  }
+
   claim every name: Name {
     every index: Size {
       @owes(name, index) == ((old self).owes(name, index) or (name == driver and index == ride))

@@ -2,10 +2,11 @@
 import time { Date }
 import unicode
 import ./calls { Call, calls_needed, worth_ringing }
-import ./drivers { Name, is_recent }
+import ./drivers { Driver, Name, is_recent }
 import ./letters
 import ./rides { Ride }
 import ./scheme { Scheme }
+import ./spans { Span }
 import ./uk_time { clock_range_text, date_of, date_text, moment_text, span_text, whole_day }
 
 pub fn driver_list(scheme: Scheme, now: Moment) -> Text {
@@ -32,7 +33,15 @@ pub fn driver_page(scheme: Scheme, name: Name, now: Moment) -> Text {
     if now < span.end { page += "Free {span_text(span)}\n" }
   }
 
+  for span in driver.busy.spans {
+    if now < span.end { page += "Busy {span_text(span)}\n" }
+  }
+
   page
+}
+
+pub fn still_busy(driver: Driver, freed: [Span]) -> Text {
+  driver.busy.overlapping(freed).map(span => "Still busy {span_text(span)}\n").join("")
 }
 
 fn status_text(scheme: Scheme, ride: Ride) -> Text {
@@ -126,6 +135,6 @@ fn call_entry(scheme: Scheme, call: Call, now: Moment) -> Text {
 fn standing(scheme: Scheme, ride: Ride, name: Name, committed: Set<Name>) -> Str {
   if ride.is_offered_to(name) { return "has the offer" }
   if ride.passes.has(name) { return "didn't answer" }
-  if not scheme.drivers[name].free.covers(ride.request.hours) { return "not listed as free" }
+  if not scheme.drivers[name].is_free_for(ride.request.hours) { return "not listed as free" }
   if committed.has(name) { "has another offer at that time" } else { "not asked" }
 }

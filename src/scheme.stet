@@ -4,7 +4,7 @@ import time { Date }
 import ./drivers { Driver, Line, Miles, Name, Room }
 import ./post { Post }
 import ./rides { Pass, Request, Ride }
-import ./spans { Span }
+import ./spans { Hours, Span }
 import ./uk_time { date_of }
 
 pub type AnswerTime = Duration where it >= 1s, "has to be 1s or more"
@@ -53,6 +53,13 @@ pub type Scheme {
     }
   },
     "an offer is outside its driver's free hours, or outlasts the pickup"
+
+  claim every ride in @rides {
+    if ride.status is :offered(name, _) {
+      @drivers.get(name) is some(driver) and not driver.busy.overlaps(ride.request.hours)
+    }
+  },
+    "an offer overlaps its driver's busy hours"
 
   // The day sheet can still name the driver of a ride that's over.
   claim every ride in @rides {
@@ -111,6 +118,7 @@ pub type Scheme {
     close_if_overdue,
     replace_driver,
     withdraw,
+    withdraw_during,
   ] {
     every index in 0..@rides.size { keeps_offer((old self).rides, @rides, index) }
   }
@@ -139,7 +147,7 @@ pub type Scheme {
   // They're owed one until it has been sent, though later news may take its place.
   claim every method except [mark_sent] { keeps_owing((old self).post, @post) }
 
-  // Vehicles, miles and free hours only change when a coordinator enters them. `replace_driver` is
+  // Vehicles, miles and hours only change when a coordinator enters them. `replace_driver` is
   // private, and the methods that call it answer for what they pass.
   claim every method except [change_driver, replace_driver] {
     keeps_vehicles((old self).drivers, @drivers)
@@ -148,7 +156,7 @@ pub type Scheme {
     keeps_miles((old self).drivers, @drivers)
   }
   claim every method except [mark_free, mark_busy, replace_driver] {
-    keeps_free_hours((old self).drivers, @drivers)
+    keeps_hours((old self).drivers, @drivers)
   }
 
 pub Scheme is Json { is_saved = true }
@@ -249,8 +257,10 @@ spec fn keeps_miles(was: Map<Name, Driver>, now: Map<Name, Driver>) -> Bool {
   }
 }
 
-spec fn keeps_free_hours(was: Map<Name, Driver>, now: Map<Name, Driver>) -> Bool {
-  every name, driver in was { now.get(name) is some(same) and same.free == driver.free }
+spec fn keeps_hours(was: Map<Name, Driver>, now: Map<Name, Driver>) -> Bool {
+  every name, driver in was {
+    now.get(name) is some(same) and same.free == driver.free and same.busy == driver.busy
+  }
 }
 
 // Why a change wasn't made.
@@ -286,6 +296,7 @@ pub fn Scheme.add_driver(edit self, name: Name, phone: Line, vehicle: Room) {
     @drivers.get(name) is some(driver)
       and driver.vehicle == vehicle
       and driver.free.spans.is_empty()
+      and driver.busy.spans.is_empty()
       and driver.miles_by_day.is_empty()
   }
 
@@ -340,27 +351,30 @@ pub fn Scheme.set_miles(edit self, name: Name, date: Date, miles: Miles, today: 
   @replace_driver(name, driver)
 }
 
-pub fn Scheme.mark_free(edit self, name: Name, spans: [Span]) {
+pub fn Scheme.mark_free(edit self, name: Name, spans: [Span], clear_busy: Bool = false) {
   claim succeeds == @drivers.has(name)
   claim if succeeds {
     every moment: Moment {
-      @drivers[name].free.has(moment)
-        == ((old @drivers)[name].free.has(moment) or spans.any(span => span.has(moment)))
+      was = (old @drivers)[name]
+      driver = @drivers[name]
+      if spans.any(span => span.has(moment)) {
+        driver.busy.has(moment) == (was.busy.has(moment) and not clear_busy)
+          and driver.free.has(moment) == (was.free.has(moment) or not driver.busy.has(moment))
+      } else {
+        driver.busy.has(moment) == was.busy.has(moment)
+          and driver.free.has(moment) == was.free.has(moment)
+      }
     }
   }
 
   claim keeps_other_entries(old @drivers, @drivers, name)
 
   var driver = copy @driver(name)
-  for done, span in spans {
-    invariant every moment: Moment {
-      driver.free.has(moment)
-        == (@drivers[name].free.has(moment) or spans[..done].any(added => added.has(moment)))
-    }
-
-    driver.free.add(span)
-  }
-
+  if clear_busy { driver.busy.remove_all(spans) }
+  var freed = Hours.none_yet()
+  freed.add_all(spans)
+  freed.remove_all(driver.busy.spans)
+  driver.free.add_all(freed.spans)
   @replace_driver(name, driver)
 }
 
@@ -379,6 +393,15 @@ pub fn Scheme.mark_busy(edit self, name: Name, spans: [Span], now: Moment) {
     }
   }
 
+  claim if succeeds {
+    every moment: Moment {
+      @drivers[name].busy.has(moment)
+        == ((old @drivers)[name].busy.has(moment) or spans.any(span => span.has(moment)))
+    }
+  } else {
+    identical(self, old self)
+  }
+
   claim keeps_other_entries(old @drivers, @drivers, name)
   claim every at, was in old @rides {
     keeps_offer(old @rides, @rides, at)
@@ -386,17 +409,12 @@ pub fn Scheme.mark_busy(edit self, name: Name, spans: [Span], now: Moment) {
   }
 
   var driver = copy @driver(name)
-  for done, span in spans {
-    invariant every moment: Moment {
-      driver.free.has(moment)
-        == (@drivers[name].free.has(moment)
-          and not spans[..done].any(removed => removed.has(moment)))
-    }
-
+  for span in spans {
     @refuse_if_booked(name, now, ride => ride.request.hours.overlaps(span))
-    driver.free.remove(span)
   }
 
+  driver.free.remove_all(spans)
+  driver.busy.add_all(spans)
   @replace_driver(name, driver)
 }
 
@@ -499,6 +517,7 @@ spec fn Scheme.is_able(self, name: Name, ride: Ride) -> Bool {
   ride.request.needs.seats <= driver.vehicle.seats
     and ride.request.needs.wheelchairs <= driver.vehicle.wheelchairs
     and driver.free.covers(ride.request.hours)
+    and not driver.busy.overlaps(ride.request.hours)
     and not ride.passes.has(name)
 }
 
@@ -884,17 +903,24 @@ pub fn Scheme.assign(edit self, index: Size, name: Name, now: Moment) {
   if @booking_during(name, request.hours) is some(other) { fail Refusal.clash(name, other) }
 
   @withdraw(index)
-  for other in 0..@rides.size {
-    // The prover finds this by itself, but only by a long search.
-    invariant tells_of_changes(old self, self)
-
-    if @rides[other].is_offered_to(name) and @rides[other].request.hours.overlaps(request.hours) {
-      @withdraw(other)
-    }
-  }
-
+  @withdraw_during(name, request.hours)
   @post.tell(name, index, :booked)
   @rides[index].status = :booked(name)
+}
+
+// Withdraws the driver's offers in those hours.
+fn Scheme.withdraw_during(edit self, name: Name, hours: Span) {
+  claim identical(@drivers, old @drivers) and @rides.size == (old @rides).size
+  claim every at, was in old @rides {
+    is_in_the_way = was.asked() == name and was.request.hours.overlaps(hours)
+    @rides[at].status == if is_in_the_way { :waiting } else { was.status }
+  }
+
+  for index in 0..@rides.size {
+    if @rides[index].is_offered_to(name) and @rides[index].request.hours.overlaps(hours) {
+      @withdraw(index)
+    }
+  }
 }
 
 // Returns the index of a ride that the driver has agreed to in those hours.

@@ -14,11 +14,11 @@ pub fn Span.overlaps(self, other: Span) -> Bool {
 
 pub spec fn Span.has(self, moment: Moment) -> Bool { @start <= moment < @end }
 
-// The times at which a driver is free.
+// The times at which a driver is free, or those at which they're busy.
 pub type Hours { pub readonly spans: List<Span> = [] }
   // The spans are in order, and no two of them touch.
   claim every index in 1..@spans.size { @spans[index - 1].end < @spans[index].start },
-    "a driver's free hours are out of order, or touch"
+    "a driver's busy or free hours are out of order, or touch"
 
 pub Hours is Json
 
@@ -51,6 +51,24 @@ pub fn Hours.covers(self, wanted: Span) -> Bool {
   prove every span in @spans { not @has(span.end) }
 
   @spans.any(span => span.start <= wanted.start and wanted.end <= span.end)
+}
+
+pub fn Hours.overlaps(self, wanted: Span) -> Bool {
+  claim result == any moment: Moment { wanted.has(moment) and @has(moment) }
+
+  // Two spans that overlap share the later of their starts.
+  prove every span in @spans {
+    if span.overlaps(wanted) {
+      wanted.has(max(span.start, wanted.start)) and @has(max(span.start, wanted.start))
+    }
+  }
+
+  @spans.any(span => span.overlaps(wanted))
+}
+
+// Returns each whole stretch that overlaps any of those wanted, earliest first.
+pub fn Hours.overlapping(self, wanted: [Span]) -> List<Span> {
+  @spans.filter(span => wanted.any(other => span.overlaps(other)))
 }
 
 pub fn Hours.add(edit self, added: Span) {
@@ -94,4 +112,33 @@ pub fn Hours.remove(edit self, removed: Span) {
   }
 
   @spans = kept
+}
+
+pub fn Hours.add_all(edit self, added: [Span]) {
+  claim every moment: Moment {
+    @has(moment) == ((old self).has(moment) or added.any(span => span.has(moment)))
+  }
+
+  for done, span in added {
+    invariant every moment: Moment {
+      @has(moment) == ((old self).has(moment) or added[..done].any(other => other.has(moment)))
+    }
+
+    @add(span)
+  }
+}
+
+pub fn Hours.remove_all(edit self, removed: [Span]) {
+  claim every moment: Moment {
+    @has(moment) == ((old self).has(moment) and not removed.any(span => span.has(moment)))
+  }
+
+  for done, span in removed {
+    invariant every moment: Moment {
+      @has(moment)
+        == ((old self).has(moment) and not removed[..done].any(other => other.has(moment)))
+    }
+
+    @remove(span)
+  }
 }
