@@ -34,6 +34,7 @@ rides sheet $day
 `driver` and `drivers`. NOTES.md has the finer rules.
 
 Enter an appointment with `rides busy`. It stands until `rides free` is given `--clear-busy`.
+A ride that's over keeps its driver on the record, and `rides cancel` refuses it without `--not-driven`.
 
 If coordinators have their own logins, give them a group, and make its folder with `install -d -m
 2770 -g GROUP FOLDER` before `rides init`. What the program makes there is for that group alone,

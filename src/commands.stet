@@ -19,7 +19,7 @@ pub type Command =
   | accept(ride: RideNumber, name: Name)  // a driver accepts an offer
   | decline(ride: RideNumber, name: Name)  // a driver refuses an offer, or gives a ride back
   | assign(ride: RideNumber, name: Name)  // book a driver who said yes on the phone
-  | cancel(ride: RideNumber)  // call a ride off
+  | cancel(ride: RideNumber, Cancelling)  // call a ride off
   | expire  // move overdue offers on, as every command does first
   | sheet(date: Date?)  // print the day sheet, for today by default
   | calls  // list the rides that need a phone call
@@ -56,6 +56,10 @@ pub data Freeing {
   clear_busy: Bool,  // free these hours even where they were entered as busy
 }
 
+pub data Cancelling {
+  not_driven: Bool,  // cancel it even if it's over, which removes its driver from the record
+}
+
 pub type RideNumber = Size where it >= 1
 pub type DayCount = Int where 1 <= it <= 366
 pub type WeekCount = Int where 1 <= it <= 53
@@ -69,6 +73,7 @@ pub NewRide is cli.Cli {
 
 pub Repeat is cli.Cli
 pub Freeing is cli.Cli
+pub Cancelling is cli.Cli
 pub Setup is cli.Cli
 pub NewDriver is cli.Cli
 
@@ -149,8 +154,8 @@ pub fn run(command: Command, edit scheme: Scheme, now: Moment) -> Text {
       scheme.assign(ride - 1, name, now)
       outcome(edit scheme, ride - 1, now)
     }
-    :cancel(ride) => {
-      scheme.cancel(ride - 1)
+    :cancel(ride, cancelling) => {
+      scheme.cancel(ride - 1, now, cancelling.not_driven)
       outcome(edit scheme, ride - 1, now)
     }
     :expire => ""
@@ -207,6 +212,8 @@ pub fn explain(refusal: Refusal) -> Text {
     :not_offered(name, index) => "ride {index + 1} isn't on offer to {name}"
     :is_booked(name, index) => "{name} is booked for ride {index + 1}, and has to decline it first"
     :is_over(index) => "ride {index + 1} is over"
+    :may_have_been_driven(index) =>
+      "ride {index + 1} is over: if it wasn't driven, cancel it with --not-driven"
     :is_cancelled(index) => "ride {index + 1} is cancelled"
     :clash(name, index) => "{name} has ride {index + 1} at that time"
     :no_room(name, index) => "{name}'s vehicle doesn't have the room that ride {index + 1} needs"

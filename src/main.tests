@@ -556,6 +556,48 @@ test "cancelling tells the driver, and frees their time and the journey" with sc
   })
 }
 
+test "a ride that's over is only cancelled if it wasn't driven" with scenarios {
+  with_open_offer(() => {
+    _ = output_of("accept 1 ann")
+    move_clock_to("2027-01-08T15:00:00Z")
+    expect_refusal("cancel 1", "ride 1 is over: if it wasn't driven, cancel it with --not-driven")
+    expect output_of("sheet").contains("ann (01)")
+    expect outbox("ann").last() == "00000002-ride-1-booked.txt"
+
+    expect output_of("cancel 1 --not-driven") == "Ride 1, Fri 2027-01-08 14:00-15:00: cancelled\n"
+    expect outbox("ann").last() == "00000003-ride-1-cancelled.txt"
+  })
+}
+
+test "--not-driven makes no difference to a ride that's coming, under way or missed"
+    with scenarios {
+  option = each("", "--not-driven")
+  (is_booked, time_of_day) = each((true, "09:00"), (true, "14:59"), (false, "15:00"))
+  with_open_offer(() => {
+    if is_booked { _ = output_of("accept 1 ann") }
+    run_with_wrong_clock("expire")
+    move_clock_to("2027-01-08T{time_of_day}:00Z")
+    expect output_of("cancel 1 {option}") == "Ride 1, Fri 2027-01-08 14:00-15:00: cancelled\n"
+  })
+}
+
+// A scheme as it was saved by a command that ran with the clock past 2040.
+const wrong_clock_bytes: [u8] = embed "samples/wrong-clock.json"
+
+test "of two rides that were saved as over, only the past one is" with scenarios {
+  with_scheme(() => {
+    write_file("village/scheme.json", wrong_clock_bytes)
+    expect_refusal(
+      "change-driver ann --wheelchairs 0",
+      "ann is booked for ride 1, and has to decline it first",
+    )
+    expect output_of("decline 1 ann")
+      == "Ride 1, Tue 2040-02-14 10:00-11:00: offered to bob until Tue 2040-02-14 10:00\n"
+    expect_refusal("cancel 2", "ride 2 is over: if it wasn't driven, cancel it with --not-driven")
+    expect output_of("cancel 2 --not-driven") == "Ride 2, Tue 2026-02-10 10:00-11:00: cancelled\n"
+  })
+}
+
 test "a ride with nobody left to ask is on the call list until a driver is free" with scenarios {
   with_open_offer(() => {
     expect output_of("calls") == "No rides need a phone call.\n"

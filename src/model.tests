@@ -41,7 +41,7 @@ type Step =
   | accept(Few, Who)
   | decline(Few, Who)
   | assign(Few, Who)
-  | cancel(Few)
+  | cancel(Few, not_driven: Bool)
   | set_miles(Who, Day, Few)
   | set_vehicle(Who, Vehicle)
   | free(Who, Slot, clear_busy: Bool)
@@ -156,7 +156,7 @@ fn Model.catch_up(edit self) {
 
 // Returns false if the step should be refused.
 fn Model.apply(edit self, step: Step) -> Bool {
-  if step is :accept(i, _) | :decline(i, _) | :assign(i, _) | :cancel(i) and i >= @trips.size {
+  if step is :accept(i, _) | :decline(i, _) | :assign(i, _) | :cancel(i, _) and i >= @trips.size {
     return false
   }
 
@@ -205,7 +205,11 @@ fn Model.apply(edit self, step: Step) -> Bool {
 
       @trips[i] = Trip { ..trip, asked: none, driver: who }
     }
-    :cancel(i) => @trips[i] = Trip { ..@trips[i], asked: none, driver: none, is_cancelled: true }
+    :cancel(i, not_driven) => {
+      trip = @trips[i]
+      if trip.driver is not none and trip.slot.after() <= now and not not_driven { return false }
+      @trips[i] = Trip { ..trip, asked: none, driver: none, is_cancelled: true }
+    }
     :set_miles(who, day, miles) => {
       if day.number > @today() { return false }
       @volunteers[who].miles[day.number] = miles
@@ -326,7 +330,7 @@ fn take_step(edit scheme: Scheme, step: Step, now: Moment) {
     :accept(i, who) => scheme.accept(i, who.name, now)
     :decline(i, who) => scheme.decline(i, who.name, now)
     :assign(i, who) => scheme.assign(i, who.name, now)
-    :cancel(i) => scheme.cancel(i)
+    :cancel(i, not_driven) => scheme.cancel(i, now, not_driven)
     :set_miles(who, day, miles) =>
       scheme.set_miles(who.name, date_of(at(24 * day.number)), u16(miles), date_of(now))
     :set_vehicle(who, vehicle) => {

@@ -275,6 +275,7 @@ pub type Refusal =
   | not_offered(Name, index: Size)
   | is_booked(Name, index: Size)
   | is_over(index: Size)
+  | may_have_been_driven(index: Size)
   | is_cancelled(index: Size)
   | clash(Name, index: Size)
   | no_room(Name, index: Size)
@@ -928,17 +929,21 @@ fn Scheme.booking_during(self, name: Name, hours: Span) -> Size? {
   @rides.find_where(ride => ride.request.hours.overlaps(hours) and ride.driver() == name)
 }
 
-pub fn Scheme.cancel(edit self, index: Size) {
-  claim succeeds == (index < @rides.size)
+// A mistyped number mustn't erase who drove a ride, so one that's over needs `not_driven`.
+pub fn Scheme.cancel(edit self, index: Size, now: Moment, not_driven: Bool) {
+  claim succeeds
+    == (old @rides.get(index) is some(was)
+      and (not_driven or was.driver() is none or now < was.request.hours.end))
   claim every at, was in old @rides {
-    (@rides[at].status is :cancelled) == (at == index or was.status is :cancelled)
+    (@rides[at].status is :cancelled) == ((succeeds and at == index) or was.status is :cancelled)
   }
 
-  claim if succeeds { @rides[index].status is :cancelled }
+  claim if succeeds { @rides[index].status is :cancelled } else { identical(self, old self) }
   claim keeps_other_drivers(old @rides, @rides, index)
   claim every at in 0..@rides.size { at == index or keeps_offer(old @rides, @rides, at) }
 
-  if @ride(index).holder() is some(name) { @post.tell(name, index, :cancelled) }
+  if @ride(index).is_over(now) and not not_driven { fail Refusal.may_have_been_driven(index) }
+  if @rides[index].holder() is some(name) { @post.tell(name, index, :cancelled) }
   @rides[index].status = :cancelled
 }
 
