@@ -106,6 +106,24 @@ pub fn run(command: Command, edit scheme: Scheme, now: Moment) -> Text {
     succeeds and scheme.rides[number - 1].driver() is none
   }
 
+  // A ride that's over keeps its driver, unless it's cancelled with --not-driven.
+  claim every index, ride in was.rides {
+    if ride.driver() is some(name) and ride.request.hours.end <= now {
+      scheme.rides[index].driver() == name
+        or (command is :cancel(number, cancelling)
+          and number == index + 1
+          and cancelling.not_driven)
+    }
+  }
+
+  // Only --clear-busy removes busy hours, and only that driver's.
+  claim every name, driver in was.drivers {
+    (command is :free(freed, _, _, _, freeing) and freed == name and freeing.clear_busy)
+      or every moment: Moment {
+        if driver.busy.has(moment) { scheme.drivers[name].busy.has(moment) }
+      }
+  }
+
   match command {
     :init(_) => panic("init has no scheme to run on, so main handles it")
     :add_driver(name, new) => {
