@@ -697,6 +697,20 @@ test "an acceptance that waits for the lock until after its deadline is too late
   })
 }
 
+test "a command that's held up says what it's waiting for, and goes on waiting" with scenarios {
+  with_scheme(() => {
+    sheet = main_host().run_function(() => {
+      _lock = io.lock("village/")
+      started = start_command("sheet")
+      scenarios.wait(1m)
+      started
+    })
+
+    expect sheet.wait_for_exit(1m) == 0
+    expect sheet.stderr().contains("waiting") and sheet.stderr().contains("village")
+  })
+}
+
 test "whatever fails, a change and its messages happen completely or not at all" with scenarios {
   set_time_limit(120s)
   (elapsed, command) = each(
