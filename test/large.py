@@ -32,6 +32,7 @@ def run(command):
 
 driver = {"phone": "01", "vehicle": {"seats": 3, "wheelchairs": 0},
           "free": {"spans": [span(day, 8, 18) for day in range(-150, 30)]},
+          "busy": {"spans": [span(day, 18, 20) for day in range(-150, 730)]},
           "miles_by_day": {date(-day): 10 for day in range(1, 151)}}
 rides = [ride(n, -2 - n // 200, {"over": names[n % 200]}) for n in range(30_000)]
 rides += [ride(30_000 + n, 5 + n % 2, "waiting") for n in range(1_000)]
@@ -46,9 +47,11 @@ assert "booked with driver-0" in run("accept 30001 driver-0")
 run("decline 30001 driver-0")
 run("assign 30001 driver-1")
 run("cancel 30001")
+run("cancel 1 --not-driven")
 run(f"request {date(9)} 10:00-11:00 --passenger Jago --phone 07 --from Paul --to Truro")
 run(f"busy driver-2 {date(1)} 09:00-17:00 --days 366 --weeks 53")
-run(f"free driver-2 {date(1)} 09:00-17:00 --days 366 --weeks 53")
+assert run(f"free driver-2 {date(1)} 09:00-17:00 --days 366 --weeks 53").count("Still busy") == 730
+run(f"free driver-2 {date(1)} 09:00-17:00 --days 366 --weeks 53 --clear-busy")
 run(f"miles driver-2 {date(-1)} 65535")
 run("add-driver zed --phone 01 --seats 255")
 run("change-driver driver-3 --seats 0")
