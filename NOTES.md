@@ -20,7 +20,7 @@
 
 ## Other rules
 - A driver is suitable if their free hours cover the whole ride, they have the room, they have no
-  overlapping offer or booking, and they haven't declined that ride or let its offer run out.
+  overlapping busy hours, offer or booking, and they haven't declined that ride or let its offer run out.
 - Recent mileage is the miles entered for the last 28 days, today included. Accepting a ride adds none.
 - A tie in mileage goes to the first by name. Miles entered later don't move an open offer.
 - Entering miles for a day replaces that day's figure. A future day is refused.
@@ -49,7 +49,7 @@
 - `free` leaves busy hours busy and frees the rest. It prints each whole stretch that overlaps the hours
   given, once, earliest first. With `--clear-busy` it frees all the hours given, with their repeats.
 - `driver` lists the busy stretches that haven't ended, earliest first, after the free hours.
-- Taking hours back or changing a vehicle withdraws the offers that no longer suit. It's refused if a
+- Entering busy hours or changing a vehicle withdraws the offers that no longer suit. It's refused if a
   booking would no longer suit.
 - A request is refused if its hours have passed, or if the same passenger already has an overlapping
   ride from the same place, even with another phone number. Capitals, spaces and punctuation make no

@@ -46,6 +46,9 @@ ran out under the wrong clock stay run out: those drivers aren't asked again, an
 while that clock says that a ride is over, its driver can give up the room or the hours for it. They
 stay on the day sheet until they decline.
 
+A scheme that was saved before there were busy hours opens with none. Older versions of the program
+refuse it once this one has saved it, so update every coordinator's copy together.
+
 | Exit code | Meaning |
 |-|-|
 | 0 | Done. |
@@ -58,9 +61,12 @@ stay on the day sheet until they decline.
 These hold of the scheme as one command changes it.
 
 **Rides**
-- Nobody holds an offer or a coming booking that overlaps another of their offers or rides.
-- Whoever holds an offer or a coming booking has the seats and the wheelchair room for it. An offer
-  also lies within their free hours.
+- Nobody is given an offer or a booking that overlaps another of their offers or rides.
+- Whoever holds an offer, or is given a booking, has the seats and the wheelchair room for it. An offer
+  also lies within their free hours, and overlaps none of their busy hours.
+- Until the present clock says that a ride has ended, its driver can decline it, and no command takes
+  away room or free hours that it needs. That holds whatever the clock said earlier.
+- A ride that's over keeps its driver, unless it's cancelled with `--not-driven`.
 - A driver's vehicle is the one that was last entered for them.
 - A ride has at most one driver. It only gets one by an acceptance of that driver's own open offer,
   before the deadline, or by being assigned while it has none. It only loses one if that driver
@@ -83,9 +89,11 @@ These hold of the scheme as one command changes it.
 - Each offer goes to a suitable driver. One with less recent mileage is only passed over, and a ride
   only goes without, if that driver holds a clashing ride that they had already or whose pickup is no
   later.
-- Recent mileage is the sum of the miles entered for the 28 days that end today. A driver's free hours
-  are just the moments that were marked free and not taken back, and they have to include every
-  moment of the ride. Turning the clock into today's date, and typed hours into moments, is only tested.
+- Recent mileage is the sum of the miles entered for the 28 days that end today. Turning the clock
+  into today's date is only tested.
+- `busy` makes just the moments given busy and not free, or changes nothing if it's refused. `free`
+  frees just the moments given that aren't busy, or all of them with `--clear-busy`. Nothing else
+  removes busy hours. Turning typed hours into moments, and printing them, is only tested.
 
 **Messages**
 - Whoever gains or loses an offer or a ride is owed a message until one has been written. Each unsent
@@ -109,9 +117,9 @@ also don't rule out a panic.
 
 ## What's checked whenever the scheme is read
 A file is reported as damaged, and left alone, if it has overlapping rides, a driver without the room,
-an offer outside free hours, free hours out of order, a ride held by an unknown driver, an unsent
-message that breaks the rule above, or a message number so large that they could run out. Rides that are
-over aren't checked for room, or against each other.
+an offer outside free hours or in busy ones, hours out of order, a ride held by an unknown driver, an
+unsent message that breaks the rule above, or a message number so large that they could run out. Rides
+that have ever been over, even by a wrong clock, aren't checked for room, or against each other.
 
 ## What's only tested
 - Commands that run at once act as if in turn. Pairs are interleaved at each file operation in a
@@ -119,7 +127,8 @@ over aren't checked for room, or against each other.
 - A kill, a power cut or a failing disk leaves each kind of command that changes the scheme done or
   not done, and its messages still arrive.
 - Ties, extended deadlines, what each driver is told and the rides on the printed call list
-  agree with a plain model, as miles grow old and outboxes break.
+  agree with a plain model, as miles grow old, outboxes break and the clock is put forward and back.
+- The Free, Busy and Still busy lines agree with a plain diary, in whatever order hours are entered.
 - A journey that's entered twice is recognized, whatever its capitals, spaces and punctuation.
 - Symbolic links in the folder aren't followed.
 - No number in a saved scheme makes a command panic, at the edges that were tried.
