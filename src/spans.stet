@@ -119,13 +119,7 @@ pub fn Hours.add_all(edit self, added: [Span]) {
     @has(moment) == ((old self).has(moment) or added.any(span => span.has(moment)))
   }
 
-  for done, span in added {
-    invariant every moment: Moment {
-      @has(moment) == ((old self).has(moment) or added[..done].any(other => other.has(moment)))
-    }
-
-    @add(span)
-  }
+  for span in added { @add(span) }
 }
 
 pub fn Hours.remove_all(edit self, removed: [Span]) {
@@ -133,12 +127,5 @@ pub fn Hours.remove_all(edit self, removed: [Span]) {
     @has(moment) == ((old self).has(moment) and not removed.any(span => span.has(moment)))
   }
 
-  for done, span in removed {
-    invariant every moment: Moment {
-      @has(moment)
-        == ((old self).has(moment) and not removed[..done].any(other => other.has(moment)))
-    }
-
-    @remove(span)
-  }
+  for span in removed { @remove(span) }
 }
