@@ -1,15 +1,15 @@
 # Notes
 
 ## Open questions about the spec
-- **Should a coming ride be on the call list if its driver's room went under a wrong clock?** Here it
-  isn't. The day sheet sends that driver until they decline, and nothing warns a coordinator.
+None.
 
 ## Rules that must always hold
 1. A ride never has two drivers, even when a late acceptance races with the next offer.
 2. Nobody is offered or booked for a ride that overlaps their commitments.
 3. Nobody is offered or booked for a ride that needs wheelchair room or seats that they lack. A booking
    is kept, though, if its room went while a wrong clock had it over.
-4. Among suitable drivers, the one with the least recent mileage is asked first.
+4. Each offer goes to the suitable driver with the least recent mileage at that moment, counting offers
+   just made.
 5. No ride is forgotten. Until it is cancelled, it has a driver, is on offer or is on the call list.
 6. A crash or a second command at the same moment loses nothing that was reported as done, and no
    driver is told something that wasn't saved.
@@ -17,14 +17,34 @@
 8. Nobody is offered a ride that overlaps their busy hours, in whatever order `busy` and `free` were
    entered. Only `--clear-busy` removes busy hours.
 9. A ride that's over keeps its driver, unless it's cancelled with `--not-driven`.
+10. A ride's miles count once at most, and only for the driver who has it or its offer now.
+11. A statement pays just the real miles of its rides. Splitting its dates between two statements pays
+    each driver the same in all.
 
 ## Other rules
 - A driver is suitable if their free hours cover the whole ride, they have the room, they have no
   overlapping busy hours, offer or booking, and they haven't declined that ride or let its offer run out.
-- Recent mileage is the miles entered for the last 28 days, today included. Accepting a ride adds none.
+- Recent mileage is what `miles` entered for the last 28 days, today included, plus each ride that the
+  driver is booked for, drove or holds the offer of, if its pickup date is in those days or any time
+  ahead. A ride counts its real figure, else its estimate, else nothing.
+- `drivers`, `miles` and the call list use that same mileage. So on the call list, a ride counts against
+  the driver who holds its offer.
 - A tie in mileage goes to the first by name. Miles entered later don't move an open offer.
 - Entering miles for a day replaces that day's figure. A future day is refused.
-- When several rides need a driver, the earliest pickup has the first pick.
+- When several rides need a driver, the earliest pickup has the first pick, and then the lowest number.
+- Miles are whole, from 0 to 65535. A ride's are for the driver's round trip. One prints as `1 mile`.
+- `request --miles` gives an estimate, and `estimate` sets or replaces it, unless the ride is cancelled.
+  Offers and bookings give the estimate as it is when they're written. Other letters don't give it.
+- `drove` sets or replaces the real figure, only for a ride that has a driver and is over. If the ride
+  loses that driver, the real figure goes too, and the estimate stays.
+- Neither `estimate` nor `drove` moves an open offer or sends a message.
+- After its `Drove` lines, `driver` lists each counted ride that has a figure, by pickup and then number.
+- `statement` lists the rides that have a driver and are over, with a pickup on its dates or between
+  them, in UK time. An overnight ride belongs to its pickup date. Drivers are in name order, leaving out
+  those with no such ride, and rides go by pickup and then number. LAST before FIRST exits 2.
+- A statement pays 45p a mile, or `--pence` from 0 to 1000, exactly. A ride with no real figure says
+  `MILES NEEDED`, even with an estimate. What `miles` entered doesn't appear. Numbers have no thousands
+  separators.
 - One ride may start as another ends. No travel time is added between them.
 - A wheelchair passenger takes no seat. A companion needs `--seats 1` as well.
 - `--seats 0` is taken without a wheelchair, as for an errand, and any driver can be asked.
@@ -68,4 +88,5 @@
 - A ride with a driver is over only while the present clock says that its hours have ended. Otherwise
   every command treats it as a coming booking.
 - A driver who gave up a ride's room while a wrong clock had it over keeps the ride until they decline.
-  They can't give up any more of what it needs, but their other details can be changed.
+  They can't give up any more of what it needs, but their other details can be changed. The ride stays
+  off the call list.
