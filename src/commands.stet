@@ -1,7 +1,7 @@
 // The command line, and what each command does to the scheme and prints.
 import cli
 import time { Date }
-import ./drivers { Driver, Line, Miles, Name, Room }
+import ./drivers { Driver, Line, Miles, Name, Room, miles_text }
 import ./reports
 import ./rides { Request, Ride }
 import ./scheme { AnswerTime, Refusal, Scheme }
@@ -20,6 +20,7 @@ pub type Command =
   | decline(ride: RideNumber, name: Name)  // a driver refuses an offer, or gives a ride back
   | assign(ride: RideNumber, name: Name)  // book a driver who said yes on the phone
   | cancel(ride: RideNumber, Cancelling)  // call a ride off
+  | estimate(ride: RideNumber, miles: Miles)  // set a ride's estimated miles
   | expire  // move overdue offers on, as every command does first
   | sheet(date: Date?)  // print the day sheet, for today by default
   | calls  // list the rides that need a phone call
@@ -45,6 +46,7 @@ pub data NewRide {
   to: Line,
   seats: u8?,           // seats needed (by default 1, or none if there's a wheelchair)
   wheelchairs: u8 = 0,  // passengers who stay in their wheelchairs
+  miles: Miles?,        // an estimate of the driver's round trip
 }
 
 pub data Repeat {
@@ -157,7 +159,7 @@ pub fn run(command: Command, edit scheme: Scheme, now: Moment) -> Text {
       "{name} is busy {repeats_text(spans)}.\n"
     }
     :request(date, hours, new) => {
-      index = scheme.add_ride(new.request(hours.on(date)), now)
+      index = scheme.add_ride(new.request(hours.on(date)), now, new.miles)
       outcome(edit scheme, index, now)
     }
     :accept(ride, name) => {
@@ -175,6 +177,10 @@ pub fn run(command: Command, edit scheme: Scheme, now: Moment) -> Text {
     :cancel(ride, cancelling) => {
       scheme.cancel(ride - 1, now, cancelling.not_driven)
       outcome(edit scheme, ride - 1, now)
+    }
+    :estimate(ride, miles) => {
+      scheme.set_estimate(ride - 1, miles)
+      "Ride {ride}: about {miles_text(miles)}.\n"
     }
     :expire => ""
     :sheet(date) => reports.day_sheet(scheme, date else date_of(now))

@@ -42,6 +42,11 @@ pub fn Room.met_by(self, vehicle: Room) -> Room {
 
 pub type Miles = u16
 
+// `with_noun` would put commas in a large number.
+pub fn miles_text(miles: Int) -> Text {
+  if miles == 1 { "1 mile" } else { "{miles} miles" }
+}
+
 pub data Driver {
   phone: Line,
   vehicle: Room,

@@ -1,5 +1,6 @@
 // The wording of the messages in drivers' outboxes.
 import ./post { Message, News }
+import ./rides { Ride }
 import ./scheme { Scheme }
 import ./uk_time { moment_text, span_text }
 
@@ -31,8 +32,17 @@ pub fn opening(scheme: Scheme, message: Message) -> Text {
   }
 }
 
+fn miles_line(ride: Ride, news: News) -> Text {
+  if news is :offer(_) | :booked and ride.estimate is some(miles) {
+    "Miles: about {miles}\n"
+  } else {
+    ""
+  }
+}
+
 pub fn letter(scheme: Scheme, message: Message) -> Text {
-  request = scheme.rides[message.ride].request
+  ride = scheme.rides[message.ride]
+  request = ride.request
   """
     Driver: {message.driver} ({scheme.drivers[message.driver].phone})
 
@@ -42,7 +52,7 @@ pub fn letter(scheme: Scheme, message: Message) -> Text {
     From: {request.from}
     To: {request.to}
     Needs: {request.needs}
-
+    {miles_line(ride, message.news)}
     """
 }
 
@@ -56,6 +66,7 @@ pub proof fn only_a_booking_names_the_passenger(a: Scheme, b: Scheme, message: M
     and ours.request.from == theirs.request.from
     and ours.request.to == theirs.request.to
     and ours.request.needs == theirs.request.needs
+    and ours.estimate == theirs.estimate
   require a.drivers.has(message.driver) and b.drivers.has(message.driver)
   require a.drivers[message.driver].phone == b.drivers[message.driver].phone
 

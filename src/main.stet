@@ -41,6 +41,7 @@ spec fn keeps_what_was_entered(left: Scheme, kept: Scheme) -> Bool {
     and kept.rides.size == left.rides.size
     and every index, ride in left.rides {
       kept.rides[index].request == ride.request
+        and kept.rides[index].estimate == ride.estimate
         and kept.rides[index].driver() == ride.driver()
         and (kept.rides[index].status is :cancelled) == (ride.status is :cancelled)
     }

@@ -134,10 +134,12 @@ test "a driver's mileage and vehicle can be corrected" with scenarios {
     expect output_of("miles ann 2027-01-02 7") == "ann's recent mileage is 127.\n"
     expect output_of("miles ann 2027-01-06 12") == "ann's recent mileage is 19.\n"
     expect_refusal("miles ann 2027-01-07 1", "miles can't be entered for a day that hasn't come")
+    _ = output_of("miles ann 2027-01-03 1")
     _ = output_of("change-driver ann --wheelchairs 1")
     expect output_of("driver ann") == """
       ann, 01, 3 seats, 1 wheelchair
       Drove 7 miles on 2027-01-02
+      Drove 1 mile on 2027-01-03
       Drove 12 miles on 2027-01-06
 
       """
@@ -290,6 +292,40 @@ test "each driver's outbox tells them what happened, once" with scenarios {
     expect outbox("bob") == ["00000003-ride-1-offer.txt", "00000004-ride-1-booked.txt"]
     expect read_file("village/outbox/bob/00000004-ride-1-booked.txt") is some(letter)
       and letter.contains("Jago (07)")
+  })
+}
+
+fn letter_to(driver: Str, name: Str) -> Text {
+  read_file("village/outbox/{driver}/{name}.txt") else panic("that letter was written")
+}
+
+test "offers and bookings give the latest estimate, and other letters don't" with scenarios {
+  with_scheme(() => {
+    enter_drivers()
+    _ = output_of(request("Jago", "2027-01-08 14:00-15:00", "--miles 40"))
+    expect output_of("estimate 1 1500") == "Ride 1: about 1500 miles.\n"
+    expect outbox("ann") == ["00000001-ride-1-offer.txt"] and outbox("bob").is_empty()
+    _ = output_of("accept 1 ann")
+    _ = output_of("cancel 1")
+    expect letter_to("ann", "00000001-ride-1-offer").ends_with("Needs: 1 seat\nMiles: about 40\n")
+    expect letter_to("ann", "00000002-ride-1-booked").ends_with("1 seat\nMiles: about 1500\n")
+    expect letter_to("ann", "00000003-ride-1-cancelled").ends_with("Needs: 1 seat\n")
+  })
+}
+
+test "an estimate is 0 to 65535 miles, for a ride that isn't cancelled" with scenarios {
+  with_open_offer(() => {
+    expect output_of("estimate 1 0") == "Ride 1: about 0 miles.\n"
+    expect output_of("estimate 1 1") == "Ride 1: about 1 mile.\n"
+    expect output_of("estimate 1 65535") == "Ride 1: about 65535 miles.\n"
+    for miles in ["-1", "65536", "1.5"] {
+      expect_bad_usage("estimate 1 {miles}", "MILES")
+      expect_bad_usage(request("Kerra", "2027-01-08 10:00-11:00", "--miles {miles}"), "--miles")
+    }
+
+    expect_refusal("estimate 2 5", "there is no ride 2")
+    _ = output_of("cancel 1")
+    expect_refusal("estimate 1 5", "ride 1 is cancelled")
   })
 }
 

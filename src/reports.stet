@@ -2,7 +2,7 @@
 import time { Date }
 import unicode
 import ./calls { Call, calls_needed, worth_ringing }
-import ./drivers { Driver, Name, is_recent }
+import ./drivers { Driver, Name, is_recent, miles_text }
 import ./letters
 import ./rides { Ride }
 import ./scheme { Scheme }
@@ -25,7 +25,7 @@ pub fn driver_page(scheme: Scheme, name: Name, now: Moment) -> Text {
   var page = "{name}, {driver.phone}, {driver.vehicle}\n"
   for date in driver.miles_by_day.keys().sorted() {
     if is_recent(date, date_of(now)) {
-      page += "Drove {driver.miles_by_day[date]} miles on {date}\n"
+      page += "Drove {miles_text(driver.miles_by_day[date])} on {date}\n"
     }
   }
 

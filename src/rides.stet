@@ -1,7 +1,7 @@
 // A ride, and how far it has got toward having a driver.
 import json { Json }
 import unicode
-import ./drivers { Line, Name, Room }
+import ./drivers { Line, Miles, Name, Room }
 import ./spans { Span }
 
 // `hours` is all the time that the driver is needed, including any wait and the way home.
@@ -22,7 +22,13 @@ pub Status is Json { once_over as "over" }
 // Why a driver who was asked isn't asked again.
 pub type Pass = no_answer | declined
 
-pub data Ride { request: Request, status: Status = :waiting, passes: Map<Name, Pass> = Map() }
+// Its miles are for the driver's round trip.
+pub data Ride {
+  request: Request,
+  status: Status = :waiting,
+  passes: Map<Name, Pass> = Map(),
+  estimate: Miles? = none,
+}
 
 pub Ride is Json
 

@@ -147,6 +147,9 @@ pub type Scheme {
   // They're owed one until it has been sent, though later news may take its place.
   claim every method except [mark_sent] { keeps_owing((old self).post, @post) }
 
+  // An estimate only changes when a coordinator enters one.
+  claim every method except [set_estimate] { keeps_estimates((old self).rides, @rides) }
+
   // Vehicles, miles and hours only change when a coordinator enters them. `replace_driver` is
   // private, and the methods that call it answer for what they pass.
   claim every method except [change_driver, replace_driver] {
@@ -163,6 +166,10 @@ pub Scheme is Json { is_saved = true }
 
 spec fn keeps_requests(was: [Ride], now: [Ride]) -> Bool {
   was.size <= now.size and every index, ride in was { now[index].request == ride.request }
+}
+
+spec fn keeps_estimates(was: [Ride], now: [Ride]) -> Bool {
+  every index, ride in was { now.get(index)?.estimate == ride.estimate }
 }
 
 spec fn keeps_drivers(was: [Ride], now: [Ride]) -> Bool {
@@ -455,11 +462,14 @@ fn Scheme.withdraw(edit self, index: Size) {
 }
 
 // Returns the new ride's index.
-pub fn Scheme.add_ride(edit self, request: Request, now: Moment) -> Size {
+pub fn Scheme.add_ride(edit self, request: Request, now: Moment, estimate: Miles? = none) -> Size {
   claim succeeds
     == (now < request.hours.end and not (old @rides).any(ride => ride.is_same_journey(request)))
   claim if succeeds {
-    result == (old @rides).size and @rides.get(result) is some(ride) and ride.request == request
+    result == (old @rides).size
+      and @rides.get(result) is some(ride)
+      and ride.request == request
+      and ride.estimate == estimate
   }
 
   if request.hours.end <= now { fail Refusal.in_the_past }
@@ -467,8 +477,24 @@ pub fn Scheme.add_ride(edit self, request: Request, now: Moment) -> Size {
     fail Refusal.already_entered(index)
   }
 
-  @rides.push(Ride { request })
+  @rides.push(Ride { request, estimate })
   @rides.size - 1
+}
+
+pub fn Scheme.set_estimate(edit self, index: Size, miles: Miles) {
+  claim succeeds == (old @rides.get(index) is some(was) and was.status is not :cancelled)
+
+  // Nothing else changes, so no offer moves and nobody is written to.
+  claim identical(@drivers, old @drivers) and @post == old @post
+  claim @rides.size == (old @rides).size and every at, was in old @rides {
+    identical(
+      @rides[at],
+      if succeeds and at == index { Ride { ..was, estimate: miles } } else { was },
+    )
+  }
+
+  if @ride(index).status is :cancelled { fail Refusal.is_cancelled(index) }
+  @rides[index].estimate = miles
 }
 
 // Returns the indexes of the wanted rides, earliest pickup first.
