@@ -21,6 +21,7 @@ pub type Command =
   | assign(ride: RideNumber, name: Name)  // book a driver who said yes on the phone
   | cancel(ride: RideNumber, Cancelling)  // call a ride off
   | estimate(ride: RideNumber, miles: Miles)  // set a ride's estimated miles
+  | drove(ride: RideNumber, miles: Miles)  // set the real miles of a ride that's over
   | expire  // move overdue offers on, as every command does first
   | sheet(date: Date?)  // print the day sheet, for today by default
   | calls  // list the rides that need a phone call
@@ -182,6 +183,10 @@ pub fn run(command: Command, edit scheme: Scheme, now: Moment) -> Text {
       scheme.set_estimate(ride - 1, miles)
       "Ride {ride}: about {miles_text(miles)}.\n"
     }
+    :drove(ride, miles) => {
+      name = scheme.set_real_miles(ride - 1, miles, now)
+      "Ride {ride}: {name} drove {miles_text(miles)}.\n"
+    }
     :expire => ""
     :sheet(date) => reports.day_sheet(scheme, date else date_of(now))
     :calls => reports.call_list(scheme, now)
@@ -238,6 +243,7 @@ pub fn explain(refusal: Refusal) -> Text {
     :is_over(index) => "ride {index + 1} is over"
     :may_have_been_driven(index) =>
       "ride {index + 1} is over: if it wasn't driven, cancel it with --not-driven"
+    :not_driven(index) => "ride {index + 1} hasn't been driven"
     :is_cancelled(index) => "ride {index + 1} is cancelled"
     :clash(name, index) => "{name} has ride {index + 1} at that time"
     :no_room(name, index) => "{name}'s vehicle doesn't have the room that ride {index + 1} needs"

@@ -42,6 +42,7 @@ spec fn keeps_what_was_entered(left: Scheme, kept: Scheme) -> Bool {
     and every index, ride in left.rides {
       kept.rides[index].request == ride.request
         and kept.rides[index].estimate == ride.estimate
+        and kept.rides[index].real_miles == ride.real_miles
         and kept.rides[index].driver() == ride.driver()
         and (kept.rides[index].status is :cancelled) == (ride.status is :cancelled)
     }

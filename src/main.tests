@@ -329,6 +329,27 @@ test "an estimate is 0 to 65535 miles, for a ride that isn't cancelled" with sce
   })
 }
 
+test "real miles are only taken for a ride that has a driver and is over" with scenarios {
+  with_open_offer(() => {
+    expect_refusal("drove 1 22", "ride 1 hasn't been driven")
+    _ = output_of("accept 1 ann")
+    _ = output_of(request("Kerra", "2027-01-07 10:00-11:00"))
+    move_clock_to("2027-01-08T14:59:00Z")
+    expect_refusal("drove 1 22", "ride 1 hasn't been driven")
+    expect_refusal("drove 2 22", "ride 2 hasn't been driven")  // It was missed.
+    expect_refusal("drove 3 22", "there is no ride 3")
+
+    move_clock_to("2027-01-08T15:00:00Z")
+    expect output_of("drove 1 22") == "Ride 1: ann drove 22 miles.\n"
+    expect output_of("drove 1 1") == "Ride 1: ann drove 1 mile.\n"
+    expect_bad_usage("drove 1 65536", "MILES")
+    expect outbox("ann").last() == "00000002-ride-1-booked.txt"
+
+    _ = output_of("cancel 1 --not-driven")
+    expect_refusal("drove 1 22", "ride 1 hasn't been driven")
+  })
+}
+
 // A scheme as the first version saved it, with every kind of status and message. Don't bring it up
 // to date: villages still have files like it.
 const sample_bytes: [u8] = embed "samples/scheme.json"
@@ -427,6 +448,12 @@ test "a saved scheme that breaks a rule is reported and left alone" with scenari
 test "a saved scheme with an offer in busy hours is reported and left alone" with scenarios {
   busy = `"busy": {"spans": [{"start": "2027-01-08T14:30:00Z", "end": "2027-01-08T16:00:00Z"}]}`
   expect_damage(`"phone": "01"`, `"phone": "01", ` + busy, "overlaps its driver's busy hours")
+}
+
+test "a saved scheme with real miles on a driverless ride is reported and left alone"
+    with scenarios {
+  waiting = `"status": "waiting"`
+  expect_damage(waiting, `"real_miles": 5, ` + waiting, "real miles, but no driver")
 }
 
 test "a saved scheme with no message numbers left is reported and left alone" with scenarios {

@@ -28,6 +28,7 @@ pub data Ride {
   status: Status = :waiting,
   passes: Map<Name, Pass> = Map(),
   estimate: Miles? = none,
+  real_miles: Miles? = none,
 }
 
 pub Ride is Json

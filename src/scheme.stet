@@ -67,6 +67,12 @@ pub type Scheme {
   },
     "a past ride's driver is unknown"
 
+  // So a driver who takes a ride over is never paid for the last one's miles.
+  claim every ride in @rides {
+    ride.real_miles is none or ride.status is :booked(_) | :once_over(_)
+  },
+    "a ride has real miles, but no driver"
+
   claim every message in @post.unsent {
     message.ride < @rides.size and @drivers.has(message.driver)
   },
@@ -150,6 +156,9 @@ pub type Scheme {
   // An estimate only changes when a coordinator enters one.
   claim every method except [set_estimate] { keeps_estimates((old self).rides, @rides) }
 
+  // So do real miles, except that they go when the ride loses its driver.
+  claim every method except [set_real_miles] { keeps_real_miles((old self).rides, @rides) }
+
   // Vehicles, miles and hours only change when a coordinator enters them. `replace_driver` is
   // private, and the methods that call it answer for what they pass.
   claim every method except [change_driver, replace_driver] {
@@ -170,6 +179,16 @@ spec fn keeps_requests(was: [Ride], now: [Ride]) -> Bool {
 
 spec fn keeps_estimates(was: [Ride], now: [Ride]) -> Bool {
   every index, ride in was { now.get(index)?.estimate == ride.estimate }
+}
+
+spec fn keeps_real_miles(was: [Ride], now: [Ride]) -> Bool {
+  every index, ride in now {
+    if was.get(index) is some(earlier) and earlier.driver() == ride.driver() {
+      ride.real_miles == earlier.real_miles
+    } else {
+      ride.real_miles is none
+    }
+  }
 }
 
 spec fn keeps_drivers(was: [Ride], now: [Ride]) -> Bool {
@@ -283,6 +302,7 @@ pub type Refusal =
   | is_booked(Name, index: Size)
   | is_over(index: Size)
   | may_have_been_driven(index: Size)
+  | not_driven(index: Size)
   | is_cancelled(index: Size)
   | clash(Name, index: Size)
   | no_room(Name, index: Size)
@@ -495,6 +515,28 @@ pub fn Scheme.set_estimate(edit self, index: Size, miles: Miles) {
 
   if @ride(index).status is :cancelled { fail Refusal.is_cancelled(index) }
   @rides[index].estimate = miles
+}
+
+// Returns the driver who drove them.
+pub fn Scheme.set_real_miles(edit self, index: Size, miles: Miles, now: Moment) -> Name {
+  claim succeeds
+    == (old @rides.get(index) is some(was)
+      and was.driver() is not none
+      and was.request.hours.end <= now)
+  claim if succeeds { @rides[index].driver() == result }
+
+  // Nothing else changes, so no offer moves and nobody is written to.
+  claim identical(@drivers, old @drivers) and @post == old @post
+  claim @rides.size == (old @rides).size and every at, was in old @rides {
+    identical(
+      @rides[at],
+      if succeeds and at == index { Ride { ..was, real_miles: miles } } else { was },
+    )
+  }
+
+  if not @ride(index).is_over(now) { fail Refusal.not_driven(index) }
+  @rides[index].real_miles = miles
+  @rides[index].driver() else panic("a ride that's over has a driver")
 }
 
 // Returns the indexes of the wanted rides, earliest pickup first.
@@ -877,6 +919,7 @@ pub fn Scheme.decline(edit self, index: Size, name: Name, now: Moment) {
     if ride.is_over(now) { fail Refusal.is_over(index) }
     @post.tell(name, index, :declined)
     @rides[index].status = :waiting
+    @rides[index].real_miles = none  // It may have been entered while a wrong clock had it over.
   } else if not ride.passes.has(name) {
     fail Refusal.not_offered(name, index)
   }
@@ -971,6 +1014,7 @@ pub fn Scheme.cancel(edit self, index: Size, now: Moment, not_driven: Bool) {
   if @ride(index).is_over(now) and not not_driven { fail Refusal.may_have_been_driven(index) }
   if @rides[index].holder() is some(name) { @post.tell(name, index, :cancelled) }
   @rides[index].status = :cancelled
+  @rides[index].real_miles = none
 }
 
 pub fn Scheme.mark_sent(edit self, numbers: Set<Int>) { @post.mark_sent(numbers) }

@@ -106,3 +106,22 @@ test "an offer that was never written doesn't use up the driver's turn" {
   scheme.catch_up(at(50))
   expect scheme.post.unsent.map(message => message.news) == [:expired]
 }
+
+test "real miles go with the driver, and the estimate stays" {
+  var scheme = scheme_of([("ann", car, 1), ("bob", car, 2)])
+  scheme.enter(between(50, 52))
+  scheme.set_estimate(0, 40)
+  scheme.accept(0, "ann", at(1))
+  catch_up_and_send(edit scheme, at(52))
+  expect scheme.set_real_miles(0, 22, at(52)) == "ann"
+  expect scheme.rides[0].real_miles == 22
+
+  // The last two need the clock to have been put back.
+  match each(0..3) {
+    0 => scheme.cancel(0, at(52), not_driven: true)
+    1 => scheme.cancel(0, at(2), not_driven: false)
+    else => scheme.decline(0, "ann", at(2))
+  }
+
+  expect scheme.rides[0].real_miles is none and scheme.rides[0].estimate == 40
+}
