@@ -1,5 +1,4 @@
 // Which rides need a phone call, and who is worth ringing.
-import time { Date }
 import ./drivers { Name }
 import ./rides { Ride }
 import ./scheme { Scheme }
@@ -95,16 +94,13 @@ spec fn is_worth_ringing(scheme: Scheme, name: Name, ride: Ride) -> Bool {
 }
 
 // Returns the drivers who could be assigned the ride and haven't refused it, least mileage first.
-pub fn worth_ringing(scheme: Scheme, index: Size, today: Date) -> List<Name> {
+pub fn worth_ringing(scheme: Scheme, index: Size, mileage: Map<Name, Int>) -> List<Name> {
   claim every name: Name {
     result.has(name) == is_worth_ringing(scheme, name, scheme.rides[index])
   }
 
   claim every later in 0..result.size {
-    every earlier in 0..later {
-      scheme.drivers[result[earlier]].recent_miles(today)
-        <= scheme.drivers[result[later]].recent_miles(today)
-    }
+    every earlier in 0..later { mileage[result[earlier]] <= mileage[result[later]] }
   }
 
   ride = scheme.rides[index]
@@ -116,5 +112,5 @@ pub fn worth_ringing(scheme: Scheme, index: Size, today: Date) -> List<Name> {
       and not booked.has(name)
   })
 
-  names.sorted().sorted_by(name => scheme.drivers[name].recent_miles(today))
+  names.sorted().sorted_by(name => mileage[name])
 }

@@ -12,7 +12,7 @@ pub type Command =
   | init(Setup)  // set up a scheme in the folder
   | add_driver(name: Name, NewDriver)  // enter a driver
   | change_driver(name: Name, DriverChange)  // change a driver's phone or vehicle
-  | miles(name: Name, date: Date, miles: Miles)  // set the miles that a driver drove on a day
+  | miles(name: Name, date: Date, miles: Miles)  // set a day's miles that weren't on a ride
   | free(name: Name, date: Date, hours: ClockRange, Repeat, Freeing)  // add a driver's free hours
   | busy(name: Name, date: Date, hours: ClockRange, Repeat)  // add a driver's busy hours
   | request(date: Date, hours: ClockRange, NewRide)  // enter a ride
@@ -147,7 +147,7 @@ pub fn run(command: Command, edit scheme: Scheme, now: Moment) -> Text {
     :miles(name, date, miles) => {
       today = date_of(now)
       scheme.set_miles(name, date, miles, today)
-      "{name}'s recent mileage is {scheme.driver(name).recent_miles(today)}.\n"
+      "{name}'s recent mileage is {scheme.mileage(today)[name]}.\n"
     }
     :free(name, date, hours, repeat, freeing) => {
       spans = repeat.spans(date, hours)

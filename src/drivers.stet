@@ -52,15 +52,20 @@ pub data Driver {
   vehicle: Room,
   free: Hours = Hours.none_yet(),
   busy: Hours = Hours.none_yet(),
-  miles_by_day: Map<Date, Miles> = Map(),
+  miles_by_day: Map<Date, Miles> = Map(),  // driving that wasn't on a ride
 }
 
 pub Room is Json
 pub Driver is Json
 
-pub fn is_recent(date: Date, today: Date) -> Bool { 0 <= time.days_between(date, today) < 28 }
+pub const recent_days = 28
 
-pub fn Driver.recent_miles(self, today: Date) -> Int {
+pub fn is_recent(date: Date, today: Date) -> Bool {
+  0 <= time.days_between(date, today) < recent_days
+}
+
+// Returns the part of their recent mileage that wasn't on rides.
+pub fn Driver.recent_other_miles(self, today: Date) -> Int {
   // It's all the miles of the 28 days that end today, and no others.
   claim result == @miles_by_day.entry_list().sum(entry => {
     if today.day_number() - 27 <= entry.key.day_number() <= today.day_number() {

@@ -243,6 +243,62 @@ test "miles stop counting against a driver at the UK's midnight, 28 days on" wit
   })
 }
 
+// Returns the last column of the list of drivers.
+fn listed_mileage() -> Text {
+  output_of("drivers").lines()[1..].filter_map(line => line.words().last()).join(" ")
+}
+
+test "a ride's miles count for whoever holds it, and stop as soon as they lose it" with scenarios {
+  (command, mileage) = each(
+    ("accept 1 ann", "40 0"),
+    ("estimate 1 15", "15 0"),
+    ("decline 1 ann", "0 40"),
+    ("assign 1 bob", "0 40"),
+    ("busy ann 2027-01-08 14:00-15:00", "0 40"),
+    ("change-driver ann --seats 0", "0 40"),
+    ("cancel 1", "0 0"),
+  )
+
+  with_open_offer(() => {
+    _ = output_of("estimate 1 40")
+    expect listed_mileage() == "40 0"
+    _ = output_of(command)
+    expect listed_mileage() == mileage
+  })
+}
+
+test "an offer that runs out stops counting before the next driver is chosen" with scenarios {
+  with_open_offer(() => {
+    _ = output_of("estimate 1 40")
+    _ = output_of("add-driver cat --phone 03 --seats 3")
+    _ = output_of("free cat 2027-01-08 09:00-12:00")
+    _ = output_of("miles cat 2027-01-06 10")
+    expect output_of(request("Kerra", "2027-01-08 10:00-11:00")).contains("offered to bob")
+    move_clock(4h)
+    expect output_of("sheet 2027-01-08").lines()[2].contains("offered to ann")
+    expect listed_mileage() == "0 40 10"
+  })
+}
+
+test "a ride counts until the UK's midnight, 28 days on from its pickup date" with scenarios {
+  with_scheme(() => {
+    enter_drivers()
+
+    // In summer, this pickup is on the day before in UTC.
+    _ = output_of(request("Jago", "2027-07-01 00:30-01:00+1", "--miles 40"))
+    _ = output_of("assign 1 ann")
+    expect output_of("miles ann 2027-01-06 5") == "ann's recent mileage is 45.\n"
+    move_clock_to("2027-07-28T22:59:00Z")
+    expect listed_mileage() == "40 0"
+    _ = output_of("drove 1 0")
+    expect listed_mileage() == "0 0"
+    _ = output_of("drove 1 22")
+    expect listed_mileage() == "22 0"
+    move_clock_to("2027-07-28T23:00:00Z")
+    expect listed_mileage() == "0 0"
+  })
+}
+
 test "a late answer doesn't disturb the next driver" with scenarios {
   with_open_offer(() => {
     move_clock(4h)

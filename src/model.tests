@@ -34,15 +34,18 @@ table Beginning    | hour: Int {
 const far_ahead = 1000
 
 type Step =
-  | request(Slot, Load)
+  | request(Slot, Load, estimate: Few?)
   | wait(Few)
   | set_clock(Beginning)
+  | weeks_later(Few)
   | run_far_ahead  // One command runs with the clock past every ride, and it's then put right.
   | accept(Few, Who)
   | decline(Few, Who)
   | assign(Few, Who)
   | cancel(Few, not_driven: Bool)
   | set_miles(Who, Day, Few)
+  | estimate(Few, miles: Few)
+  | drove(Few, miles: Few)
   | set_vehicle(Who, Vehicle)
   | free(Who, Slot, clear_busy: Bool)
   | busy(Who, Slot)
@@ -76,6 +79,8 @@ fn volunteer_with(room: Room, miles: Int) -> Volunteer {
 data Trip {
   slot: Slot,
   load: Load,
+  estimate: Int?,
+  real_miles: Int? = none,
   asked: Who? = none,
   deadline: Int = 0,
   is_offer_written: Bool = false,
@@ -90,10 +95,18 @@ data Model { now: Int, volunteers: Map<Who, Volunteer>, trips: List<Trip> = [] }
 
 fn Model.today(self) -> Int { @now / 24 }
 
+fn Model.counts_for(self, who: Who, trip: Trip) -> Bool {
+  (trip.asked == who or trip.driver == who) and trip.slot.first() / 24 > @today() - 28
+}
+
 fn Model.recent_miles(self, who: Who) -> Int {
   var total = 0
   for days_ago in 0..28 {
     total += @volunteers[who].miles.get(@today() - days_ago) else 0
+  }
+
+  for trip in @trips {
+    if @counts_for(who, trip) { total += trip.real_miles else trip.estimate else 0 }
   }
 
   total
@@ -156,18 +169,26 @@ fn Model.catch_up(edit self) {
 
 // Returns false if the step should be refused.
 fn Model.apply(edit self, step: Step) -> Bool {
-  if step is :accept(i, _) | :decline(i, _) | :assign(i, _) | :cancel(i, _) and i >= @trips.size {
+  if step is :accept(i, _)
+        | :decline(i, _)
+        | :assign(i, _)
+        | :cancel(i, _)
+        | :estimate(i, _)
+        | :drove(i, _)
+      and i >= @trips.size {
     return false
   }
 
   now = @now
   match step {
-    :request(slot, load) => {
+    :request(slot, load, estimate) => {
       if slot.after() <= now { return false }
-      @trips.push(Trip { slot, load })
+      @trips.push(Trip { slot, load, estimate })
     }
     :wait(hours) => @now += hours * hours
     :set_clock(beginning) => @now = beginning.hour
+    // The rides stop counting at the midnights that begin days 29 and 30.
+    :weeks_later(days) => @now = 24 * (28 + days)
     :run_far_ahead => {
       @now = far_ahead
       @catch_up()
@@ -181,7 +202,7 @@ fn Model.apply(edit self, step: Step) -> Bool {
       trip = @trips[i]
       if trip.asked == who or trip.driver == who {
         if trip.slot.after() <= now { return false }
-        @trips[i] = Trip { ..trip, asked: none, driver: none }
+        @trips[i] = Trip { ..trip, asked: none, driver: none, real_miles: none }
       } else if not trip.passed.has(who) {
         return false
       }
@@ -208,11 +229,19 @@ fn Model.apply(edit self, step: Step) -> Bool {
     :cancel(i, not_driven) => {
       trip = @trips[i]
       if trip.driver is not none and trip.slot.after() <= now and not not_driven { return false }
-      @trips[i] = Trip { ..trip, asked: none, driver: none, is_cancelled: true }
+      @trips[i] = Trip { ..trip, asked: none, driver: none, real_miles: none, is_cancelled: true }
     }
     :set_miles(who, day, miles) => {
       if day.number > @today() { return false }
       @volunteers[who].miles[day.number] = miles
+    }
+    :estimate(i, miles) => {
+      if @trips[i].is_cancelled { return false }
+      @trips[i].estimate = miles
+    }
+    :drove(i, miles) => {
+      if @trips[i].driver is none or now < @trips[i].slot.after() { return false }
+      @trips[i].real_miles = miles
     }
     :set_vehicle(who, vehicle) => {
       if not @bookings(who).all(trip => vehicle.fits(trip.load)) { return false }
@@ -320,12 +349,13 @@ fn lines_about_rides(printed: Str) -> List<Text> {
 
 fn take_step(edit scheme: Scheme, step: Step, now: Moment) {
   match step {
-    :request(slot, load) => {
+    :request(slot, load, estimate) => {
       needs = Room { seats: u8(load.seats), wheelchairs: u8(load.wheelchairs) }
       hours = between(slot.first(), slot.after())
-      _ = scheme.add_ride(request_for("passenger {scheme.rides.size}", hours, needs), now)
+      request = request_for("passenger {scheme.rides.size}", hours, needs)
+      _ = scheme.add_ride(request, now, estimate.map(miles => u16(miles)))
     }
-    :wait(_) | :set_clock(_) | :set_outbox(_, _) => {}
+    :wait(_) | :set_clock(_) | :weeks_later(_) | :set_outbox(_, _) => {}
     :run_far_ahead => scheme.catch_up(at(far_ahead))
     :accept(i, who) => scheme.accept(i, who.name, now)
     :decline(i, who) => scheme.decline(i, who.name, now)
@@ -333,6 +363,8 @@ fn take_step(edit scheme: Scheme, step: Step, now: Moment) {
     :cancel(i, not_driven) => scheme.cancel(i, now, not_driven)
     :set_miles(who, day, miles) =>
       scheme.set_miles(who.name, date_of(at(24 * day.number)), u16(miles), date_of(now))
+    :estimate(i, miles) => scheme.set_estimate(i, u16(miles))
+    :drove(i, miles) => _ = scheme.set_real_miles(i, u16(miles), now)
     :set_vehicle(who, vehicle) => {
       room = Room { seats: u8(vehicle.seats), wheelchairs: u8(vehicle.wheelchairs) }
       scheme.change_driver(who.name, "01", room, now)
@@ -355,7 +387,7 @@ fn belief(name: Name, latest: News?) -> Status? {
 test "the scheme, the outboxes and the call list agree with a plain model" (
   beginning: Beginning,
   earlier_miles: [(Who, Day, Few); 3],
-  first_rides: [(Slot, Load); 3],
+  first_rides: [(Slot, Load, Few?); 3],
   steps: List<Step>,
 ) {
   minibus = Room { seats: 2, wheelchairs: 2 }
@@ -371,7 +403,7 @@ test "the scheme, the outboxes and the call list agree with a plain model" (
 
   var latest = Map<(Name, Int), News>()
   opening = earlier_miles.map(((who, day, miles)) => Step.set_miles(who, day, miles))
-    + first_rides.map(((slot, load)) => Step.request(slot, load))
+    + first_rides.map(((slot, load, estimate)) => Step.request(slot, load, estimate))
 
   for step in opening + steps {
     is_allowed = model.apply(step)
@@ -382,6 +414,9 @@ test "the scheme, the outboxes and the call list agree with a plain model" (
     scheme.catch_up(at(model.now))
     expect was_allowed == is_allowed
     expect scheme.rides.map(ride => ride.status) == model.trips.map(trip => trip.status())
+
+    mileage = scheme.mileage(date_of(at(model.now)))
+    for who in Who.all { expect mileage[who.name] == model.recent_miles(who) }
 
     reachable = Who.all.filter(who => not model.volunteers[who].has_broken_outbox)
     written = scheme.post.unsent.filter(message => reachable.any(who => who.name == message.driver))

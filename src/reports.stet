@@ -4,6 +4,7 @@ import unicode
 import ./calls { Call, calls_needed, worth_ringing }
 import ./drivers { Driver, Name, is_recent, miles_text }
 import ./letters
+import ./mileage { is_recent_mileage }
 import ./rides { Ride }
 import ./scheme { Scheme }
 import ./spans { Span }
@@ -11,10 +12,11 @@ import ./uk_time { clock_range_text, date_of, date_text, moment_text, span_text,
 
 pub fn driver_list(scheme: Scheme, now: Moment) -> Text {
   if scheme.drivers.is_empty() { return "There are no drivers yet.\n" }
+  mileage = scheme.mileage(date_of(now))
   var rows: List<List<Text>> = [["Driver", "Phone", "Room", "Recent miles"]]
   for name in scheme.drivers.keys().sorted() {
     driver = scheme.drivers[name]
-    rows.push([name, driver.phone, "{driver.vehicle}", "{driver.recent_miles(date_of(now))}"])
+    rows.push([name, driver.phone, "{driver.vehicle}", "{mileage[name]}"])
   }
 
   unicode.format_table(rows, [])
@@ -89,7 +91,8 @@ pub fn ride_line(scheme: Scheme, index: Size) -> Text {
 fn contact(scheme: Scheme, name: Name) -> Text { "{name} ({scheme.drivers[name].phone})" }
 
 pub fn call_list(scheme: Scheme, now: Moment) -> Text {
-  var entries = calls_needed(scheme, now).map(call => call_entry(scheme, call, now))
+  mileage = scheme.mileage(date_of(now))
+  var entries = calls_needed(scheme, now).map(call => call_entry(scheme, call, now, mileage))
   for message in scheme.post.unsent {
     if message.news is :offer(_) { continue }  // Its ride has an entry already.
     entries.push(
@@ -100,7 +103,9 @@ pub fn call_list(scheme: Scheme, now: Moment) -> Text {
   if entries.is_empty() { "No rides need a phone call.\n" } else { entries.join("\n") }
 }
 
-fn call_entry(scheme: Scheme, call: Call, now: Moment) -> Text {
+fn call_entry(scheme: Scheme, call: Call, now: Moment, mileage: Map<Name, Int>) -> Text {
+  proved require is_recent_mileage(mileage, scheme.drivers, scheme.rides, date_of(now))
+
   ride = scheme.rides[call.ride]
   request = ride.request
   advice = match call.reason {
@@ -118,7 +123,7 @@ fn call_entry(scheme: Scheme, call: Call, now: Moment) -> Text {
     """
   if request.hours.end <= now { return entry }
 
-  names = worth_ringing(scheme, call.ride, date_of(now))
+  names = worth_ringing(scheme, call.ride, mileage)
   if names.is_empty() {
     entry += "  There's no driver worth ringing. Tell the passenger.\n"
   }

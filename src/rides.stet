@@ -1,8 +1,10 @@
 // A ride, and how far it has got toward having a driver.
 import json { Json }
+import time { Date }
 import unicode
 import ./drivers { Line, Miles, Name, Room }
 import ./spans { Span }
+import ./uk_time { date_of }
 
 // `hours` is all the time that the driver is needed, including any wait and the way home.
 pub data Request { passenger: Line, phone: Line, from: Line, to: Line, hours: Span, needs: Room }
@@ -61,6 +63,9 @@ pub fn Ride.asked(self) -> Name? {
 pub fn Ride.is_offered_to(self, name: Name) -> Bool {
   @status is :offered(driver, _) and driver == name
 }
+
+// An overnight ride belongs to this date.
+pub fn Ride.pickup_date(self) -> Date { date_of(@request.hours.start) }
 
 // A ride that has no driver is missed, and never over.
 pub fn Ride.is_over(self, now: Moment) -> Bool {

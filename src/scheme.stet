@@ -2,6 +2,7 @@
 import json { Json }
 import time { Date }
 import ./drivers { Driver, Line, Miles, Name, Room }
+import ./mileage { count_ride, is_recent_mileage, miles_that_count, recent_mileage }
 import ./post { Post }
 import ./rides { Pass, Request, Ride }
 import ./spans { Hours, Span }
@@ -318,6 +319,12 @@ pub fn Scheme.ride(self, index: Size) -> read Ride {
   @rides[index]
 }
 
+pub fn Scheme.mileage(self, today: Date) -> Map<Name, Int> {
+  claim is_recent_mileage(result, @drivers, @rides, today)
+
+  recent_mileage(@drivers, @rides, today)
+}
+
 pub fn Scheme.add_driver(edit self, name: Name, phone: Line, vehicle: Room) {
   claim succeeds == not (old @drivers).has(name)
   claim if succeeds {
@@ -597,28 +604,23 @@ spec fn Scheme.is_suitable(self, name: Name, ride: Ride) -> Bool {
 }
 
 // Returns the suitable driver with the least recent mileage. A tie goes to the first by name.
-fn Scheme.next_to_ask(self, ride: Ride, today: Date) -> Name? {
+fn Scheme.next_to_ask(self, ride: Ride, mileage: Map<Name, Int>) -> Name? {
+  proved require every name, _ in @drivers { mileage.has(name) }
   claim if result is some(chosen) { @is_suitable(chosen, ride) }
-  claim every name, driver in @drivers {
-    if @is_suitable(name, ride) {
-      result is some(chosen)
-        and @drivers.get(chosen) is some(first)
-        and first.recent_miles(today) <= driver.recent_miles(today)
-    }
+  claim every name, _ in @drivers {
+    if @is_suitable(name, ride) { result is some(chosen) and mileage[chosen] <= mileage[name] }
   }
 
   committed = @committed_during(ride.request.hours)
   var best: (Int, Name)? = none
   for name, driver in @drivers {
     invariant if best is some(leader) {
-      @is_suitable(leader.1, ride)
-        and @drivers.get(leader.1) is some(first)
-        and first.recent_miles(today) == leader.0
+      @is_suitable(leader.1, ride) and mileage[leader.1] == leader.0
     }
 
-    invariant every seen, other in @drivers {
+    invariant every seen, _ in @drivers {
       if not _rest.has(seen) and @is_suitable(seen, ride) {
-        best is some(leader) and leader.0 <= other.recent_miles(today)
+        best is some(leader) and leader.0 <= mileage[seen]
       }
     }
 
@@ -628,7 +630,7 @@ fn Scheme.next_to_ask(self, ride: Ride, today: Date) -> Name? {
       continue
     }
 
-    rank = (driver.recent_miles(today), name)
+    rank = (mileage[name], name)
     if best is some(leader) and leader <= rank { continue }
     best = rank
   }
@@ -638,10 +640,11 @@ fn Scheme.next_to_ask(self, ride: Ride, today: Date) -> Name? {
 
 // The deadline runs from now, and not from when the last offer ran out. So however long the
 // computer was idle, nobody's turn passes without their being asked.
-fn Scheme.offer(edit self, index: Size, now: Moment) {
+fn Scheme.offer(edit self, index: Size, now: Moment, mileage: Map<Name, Int>) {
+  proved require every name, _ in @drivers { mileage.has(name) }
   spec was = old @rides[index]
   claim if was.status is :waiting and now < was.request.hours.start {
-    @rides[index].asked() == (old self).next_to_ask(was, date_of(now))
+    @rides[index].asked() == (old self).next_to_ask(was, mileage)
   } else {
     identical(self, old self)
   }
@@ -653,7 +656,7 @@ fn Scheme.offer(edit self, index: Size, now: Moment) {
   ride = @rides[index]
   pickup = ride.request.hours.start
   if ride.status is not :waiting or pickup <= now { return }
-  name = @next_to_ask(ride, date_of(now)) else return
+  name = @next_to_ask(ride, mileage) else return
   deadline = @deadline_from(now, pickup)
   @post.tell(name, index, :offer(deadline))
   @rides[index].status = :offered(name, deadline)
@@ -729,27 +732,47 @@ spec fn keeps_to_deadline(was: Scheme, index: Size, ride: Ride, now: Moment) -> 
   }
 }
 
-// The driver holds a ride that clashes with this one, and had the better right to them: either they
-// held it already in `was`, or its pickup is no later.
+// The earliest pickup has the first pick, and then the lowest number.
+spec fn goes_before(rides: [Ride], first: Int, second: Int) -> Bool {
+  ours = rides.get(first) else return false
+  theirs = rides.get(second) else return false
+  ours.request.hours.start < theirs.request.hours.start
+    or (ours.request.hours.start == theirs.request.hours.start and first < second)
+}
+
+// The driver held ride `at` by the time that ride `index` had its pick: either they held it already
+// in `was`, or it was offered to them first.
+spec fn held_by_then(rides: [Ride], at: Int, name: Name, index: Int, was: [Ride]) -> Bool {
+  rides.get(at)?.holder() == name
+    and (was.get(at)?.holder() == name or goes_before(rides, at, index))
+}
+
+// What the driver's rides added to their mileage at the moment when ride `index` had its pick.
+spec fn miles_by_then(rides: [Ride], name: Name, index: Int, was: [Ride], today: Date) -> Int {
+  range_list(0, rides.size).sum(at => {
+    if held_by_then(rides, at, name, index, was) { miles_that_count(rides[at], today) } else { 0 }
+  })
+}
+
+// By then, the driver held a ride that clashes with this one.
 spec fn Scheme.is_taken_first(self, name: Name, index: Int, was: [Ride]) -> Bool {
   any at, other in @rides {
     at != index
-      and other.holder() == name
+      and held_by_then(@rides, at, name, index, was)
       and other.request.hours.overlaps(@rides[index].request.hours)
-      and (was.get(at)?.holder() == name
-        or other.request.hours.start <= @rides[index].request.hours.start)
   }
 }
 
-// Whoever could drive this ride, and has driven less than the driver who was asked, was taken first
-// by another ride. If nobody was asked, that goes for all who could drive it.
+// Whoever could drive this ride, and had less mileage at that moment than the driver who was asked,
+// was taken first by another ride. If nobody was asked, that goes for all who could drive it.
 spec fn Scheme.skips_nobody(self, index: Int, was: [Ride], today: Date) -> Bool {
   ride = @rides.get(index) else return true
   every name, driver in @drivers {
     not @is_able(name, ride)
       or (ride.asked() is some(chosen)
         and @drivers.get(chosen) is some(first)
-        and first.recent_miles(today) <= driver.recent_miles(today))
+        and first.recent_other_miles(today) + miles_by_then(@rides, chosen, index, was, today)
+          <= driver.recent_other_miles(today) + miles_by_then(@rides, name, index, was, today))
       or @is_taken_first(name, index, was)
   }
 }
@@ -843,6 +866,8 @@ fn Scheme.offer_all_waiting(edit self, now: Moment) {
     if ride.status is :waiting { @had_its_pick(index, was, now) }
   }
 
+  today = date_of(now)
+  var mileage = @mileage(today)
   queue = @in_time_order(ride => ride.status is :waiting)
   for done, index in queue {
     invariant identical(@drivers, old @drivers)
@@ -850,8 +875,10 @@ fn Scheme.offer_all_waiting(edit self, now: Moment) {
       and every at, ride in @rides { @is_at_most_offered(was[at], ride, now) }
     invariant every at, ride in @rides { ride.status == was[at].status or queue[..done].has(at) }
     invariant every at in queue[..done] { @had_its_pick(at, was, now) }
+    invariant is_recent_mileage(mileage, @drivers, @rides, today)
 
-    @offer(index, now)
+    @offer(index, now, mileage)
+    count_ride(edit mileage, @rides[index], today)  // Each offer counts before the next is made.
   }
 }
 

@@ -125,3 +125,23 @@ test "real miles go with the driver, and the estimate stays" {
 
   expect scheme.rides[0].real_miles is none and scheme.rides[0].estimate == 40
 }
+
+test "twenty rides that are offered at once are shared, by pickup and then number" {
+  names: List<Name> = ["ann", "bob", "cat", "dan", "eve", "fay"]
+  var scheme = scheme_of(names.map(name => (name, car, u16(0))))
+
+  // They're entered latest first, two for each pickup.
+  for number in 0..20 {
+    hour = 60 - number / 2
+    _ = scheme.add_ride(
+      request_for("passenger {number}", between(hour, hour + 1), one_seat),
+      at(0),
+      40,
+    )
+  }
+
+  scheme.catch_up(at(0))
+  for turn in 0..20 {
+    expect scheme.rides[18 - turn / 2 * 2 + turn % 2].asked() == names[turn % 6]
+  }
+}
