@@ -299,6 +299,43 @@ test "a ride counts until the UK's midnight, 28 days on from its pickup date" wi
   })
 }
 
+test "a driver's page lists the rides that count, after their other miles" with scenarios {
+  with_scheme(() => {
+    enter_drivers()
+    _ = output_of("free ann 2040-02-14 09:00-17:00")
+    _ = output_of(request("Jago", "2040-02-14 10:00-11:00", "--miles 15"))
+    for i, day in ["07", "08", "09", "10"] {
+      _ = output_of(request("Kerra", "2027-01-{day} 18:00-19:00"))
+      _ = output_of("assign {i + 2} ann")
+    }
+
+    // Ride 2 is too long ago, ride 5 has no figure, and ride 1 is on offer once more.
+    _ = output_of("busy ann 2040-02-14 09:00-17:00")
+    move_clock_to("2027-02-04T12:00:00Z")
+    _ = output_of("free ann 2040-02-14 09:00-17:00 --clear-busy")
+    for command in [
+      "drove 2 9",
+      "estimate 3 9",
+      "drove 3 1",
+      "estimate 4 0",
+      "miles ann 2027-02-01 7",
+    ] {
+      _ = output_of(command)
+    }
+
+    expect output_of("driver ann") == """
+      ann, 01, 3 seats
+      Drove 7 miles on 2027-02-01
+      Ride 3 on 2027-01-08: 1 mile
+      Ride 4 on 2027-01-09: about 0 miles
+      Ride 1 on 2040-02-14: about 15 miles
+      Free Tue 2040-02-14 09:00-17:00
+
+      """
+    expect output_of("driver bob") == "bob, 02, 3 seats\n"
+  })
+}
+
 test "a late answer doesn't disturb the next driver" with scenarios {
   with_open_offer(() => {
     move_clock(4h)

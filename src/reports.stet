@@ -4,7 +4,7 @@ import unicode
 import ./calls { Call, calls_needed, worth_ringing }
 import ./drivers { Driver, Name, is_recent, miles_text }
 import ./letters
-import ./mileage { is_recent_mileage }
+import ./mileage { counted_miles, is_recent_mileage }
 import ./rides { Ride }
 import ./scheme { Scheme }
 import ./spans { Span }
@@ -29,6 +29,13 @@ pub fn driver_page(scheme: Scheme, name: Name, now: Moment) -> Text {
     if is_recent(date, date_of(now)) {
       page += "Drove {miles_text(driver.miles_by_day[date])} on {date}\n"
     }
+  }
+
+  for index in scheme.in_time_order(ride => ride.holder() == name) {
+    ride = scheme.rides[index]
+    miles = counted_miles(ride, date_of(now)) else continue
+    about = if ride.real_miles is none { "about " } else { "" }
+    page += "Ride {index + 1} on {ride.pickup_date()}: {about}{miles_text(miles)}\n"
   }
 
   for span in driver.free.spans {
