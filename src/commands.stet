@@ -6,6 +6,7 @@ import ./reports
 import ./rides { Request, Ride }
 import ./scheme { AnswerTime, Refusal, Scheme }
 import ./spans { Span }
+import ./statement { PenceAMile, Period }
 import ./uk_time { ClockRange, date_of, days_after, span_text }
 
 pub type Command =
@@ -27,6 +28,7 @@ pub type Command =
   | calls  // list the rides that need a phone call
   | driver(name: Name)  // show one driver
   | drivers  // list the drivers
+  | statement(Period, Paying)  // print what each driver is owed for their rides
 
 pub data Setup {
   answer_time: AnswerTime = 4h,  // how long a driver has to answer an offer
@@ -63,6 +65,10 @@ pub data Cancelling {
   not_driven: Bool,  // cancel it even if it's over, which removes its driver from the record
 }
 
+pub data Paying {
+  pence: PenceAMile = 45,  // what a mile is paid, on this statement
+}
+
 pub type RideNumber = Size where it >= 1
 pub type DayCount = Int where 1 <= it <= 366
 pub type WeekCount = Int where 1 <= it <= 53
@@ -77,6 +83,7 @@ pub NewRide is cli.Cli {
 pub Repeat is cli.Cli
 pub Freeing is cli.Cli
 pub Cancelling is cli.Cli
+pub Paying is cli.Cli
 pub Setup is cli.Cli
 pub NewDriver is cli.Cli
 
@@ -192,6 +199,7 @@ pub fn run(command: Command, edit scheme: Scheme, now: Moment) -> Text {
     :calls => reports.call_list(scheme, now)
     :driver(name) => reports.driver_page(scheme, name, now)
     :drivers => reports.driver_list(scheme, now)
+    :statement(period, paying) => reports.mileage_statement(scheme, period, paying.pence, now)
   }
 }
 

@@ -2,9 +2,10 @@
 import ./drivers { Name, Room }
 import ./examples { at, between, car, request_for, scheme_of, van }
 import ./post { News }
-import ./reports { call_list }
+import ./reports { call_list, mileage_statement }
 import ./rides { Status }
 import ./scheme { Scheme }
+import ./statement { Period }
 import ./uk_time { date_of }
 
 type Who = ann | bob | cat
@@ -336,6 +337,32 @@ fn Model.call_list(self) -> List<Text> {
   lines
 }
 
+fn amount_text(miles: Int) -> Text {
+  pence = 45 * miles
+  "{miles.with_noun("mile")}, £{pence / 100}.{(pence % 100).zero_pad(2)}"
+}
+
+// Returns the statement's lines after the first, for those days and the ones between.
+fn Model.statement(self, first: Int, last: Int) -> List<Text> {
+  var lines = List<Text>(), total = 0
+  for who in Who.all {
+    var own = List<Text>(), miles = 0
+    for hour in 24 * first..24 * (last + 1) {
+      for i, trip in @trips {
+        if trip.driver != who or trip.slot.first() != hour or @now < trip.slot.after() { continue }
+        figure = trip.real_miles.map(real => real.with_noun("mile")) else "MILES NEEDED"
+        own.push("  Ride {i + 1} on 2027-01-0{6 + hour / 24}, Zennor to Truro: {figure}")
+        miles += trip.real_miles else 0
+      }
+    }
+
+    if not own.is_empty() { lines.append(["{who.name}: {amount_text(miles)}"] + own) }
+    total += miles
+  }
+
+  lines + ["Total: {amount_text(total)}"]
+}
+
 // Leaves out the messages to pass on by phone, which come last.
 fn lines_about_rides(printed: Str) -> List<Text> {
   var lines = List<Text>()
@@ -384,7 +411,7 @@ fn belief(name: Name, latest: News?) -> Status? {
   }
 }
 
-test "the scheme, the outboxes and the call list agree with a plain model" (
+test "the scheme, the outboxes, the call list and the statements agree with a plain model" (
   beginning: Beginning,
   earlier_miles: [(Who, Day, Few); 3],
   first_rides: [(Slot, Load, Few?); 3],
@@ -427,6 +454,12 @@ test "the scheme, the outboxes and the call list agree with a plain model" (
     beginnings = model.call_list()
     expect printed.size == beginnings.size
     for i, line in printed { expect line.starts_with(beginnings[i]) }
+
+    for (first, last) in [(1, 1), (2, 2), (1, 2)] {
+      period = Period { first: date_of(at(24 * first)), last: date_of(at(24 * last)) }
+      statement = mileage_statement(scheme, period, 45, at(model.now))
+      expect statement.lines()[1..].join("\n") == model.statement(first, last).join("\n")
+    }
 
     for i, trip in model.trips {
       for who in reachable {

@@ -8,6 +8,7 @@ import ./mileage { counted_miles, is_recent_mileage }
 import ./rides { Ride }
 import ./scheme { Scheme }
 import ./spans { Span }
+import ./statement { PenceAMile, Period, payments }
 import ./uk_time { clock_range_text, date_of, date_text, moment_text, span_text, whole_day }
 
 pub fn driver_list(scheme: Scheme, now: Moment) -> Text {
@@ -149,4 +150,21 @@ fn standing(scheme: Scheme, ride: Ride, name: Name, committed: Set<Name>) -> Str
   if ride.passes.has(name) { return "didn't answer" }
   if not scheme.drivers[name].is_free_for(ride.request.hours) { return "not listed as free" }
   if committed.has(name) { "has another offer at that time" } else { "not asked" }
+}
+
+pub fn mileage_statement(scheme: Scheme, period: Period, rate: PenceAMile, now: Moment) -> Text {
+  owed = payments(scheme, period, rate, now)
+  var page = "Mileage from {period.first} to {period.last}, at {rate}p a mile\n"
+  for payment in owed {
+    page += "{payment.driver}: {miles_text(payment.miles)}, £{payment.pay}\n"
+    for index in payment.rides {
+      ride = scheme.rides[index]
+      journey = "{ride.request.from} to {ride.request.to}"
+      figure = ride.real_miles.map(miles => miles_text(miles)) else "MILES NEEDED"
+      page += "  Ride {index + 1} on {ride.pickup_date()}, {journey}: {figure}\n"
+    }
+  }
+
+  total_miles = owed.sum(payment => payment.miles)
+  page + "Total: {miles_text(total_miles)}, £{owed.sum(payment => payment.pay)}\n"
 }
