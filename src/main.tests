@@ -669,6 +669,7 @@ test "a driver whose room went under a wrong clock can decline, but can't give u
     _ = output_of("accept 1 ann")
     run_with_wrong_clock("change-driver ann --wheelchairs 0")
 
+    expect output_of("calls") == "No rides need a phone call.\n"
     _ = output_of("miles ann 2027-01-06 12")
     _ = output_of("free ann 2027-01-09 09:00-17:00")
     _ = output_of("busy ann 2027-01-08 09:00-14:00")
@@ -895,6 +896,7 @@ table Rival   | arguments: Str {
   expire      | "expire"
   assign      | "assign 1 bob"
   cancel      | "cancel 1"
+  estimate    | "estimate 1 40"
   busy        | "busy ann 2027-01-08 14:00-15:00"
   overlapping | "request 2027-01-08 14:30-16:00 --passenger Kerra --phone 07 --from Paul --to Truro"
 }
@@ -907,7 +909,7 @@ test "two commands at once act as if one ran after the other" (
   set_time_limit(120s)
   with_open_offer(() => {
     if is_overdue { move_clock(4h) }
-    check_concurrent(first.arguments, second.arguments, reads: ["sheet 2027-01-08"])
+    check_concurrent(first.arguments, second.arguments, reads: ["sheet 2027-01-08", "drivers"])
   })
 }
 
@@ -981,6 +983,7 @@ test "whatever fails, what's entered and the offers it moves are kept completely
     ("change-driver ann --seats 0", "driver ann", "bob"),
     ("add-driver dan --phone 04 --seats 3", "drivers", "ann"),
     ("miles ann 2027-01-06 12", "drivers", "ann"),
+    ("estimate 1 40", "drivers", "ann"),
   )
 
   // As above, every offer lasts until its pickup. Only cat has the room for ride 2.
@@ -994,6 +997,41 @@ test "whatever fails, what's entered and the offers it moves are kept completely
     offers =
       output_of("sheet 2027-01-08").lines().filter_map(line => line.cut_text("offered to ").1)
     expect offers.map(offer => offer.cut(' ').0).join(" ") == asked
+  })
+}
+
+// Ann has driven ride 1.
+fn with_driven_ride(scene: fn()) {
+  with_open_offer(() => {
+    _ = output_of("accept 1 ann")
+    move_clock_to("2027-01-08T15:00:00Z")
+    scene()
+  })
+}
+
+const january_statement = "statement 2027-01-01 2027-01-31"
+
+test "whatever fails, real miles are kept completely or not at all" with scenarios {
+  with_driven_ride(() => check_all_or_nothing("drove 1 22", reads: [january_statement]))
+}
+
+test "real miles that race with another command are entered before it or after" with scenarios {
+  rival = each("drove 1 30", "cancel 1 --not-driven", january_statement)
+  with_driven_ride(() => check_concurrent("drove 1 22", rival, reads: [january_statement]))
+}
+
+test "two rides that are entered at once go to different drivers" with scenarios {
+  with_scheme(() => {
+    enter_drivers()
+    first = request("Jago", "2027-01-08 10:00-11:00", "--miles 40")
+    second = request("Kerra", "2027-01-08 14:00-15:00", "--miles 40")
+    if each(true, false) {
+      return check_concurrent(first, second, reads: ["sheet 2027-01-08"])
+    }
+
+    racers = [first, second].map(words => start_command(words))
+    expect racers.map(racer => racer.wait_for_exit(1m)) == [0, 0]
+    expect listed_mileage() == "40 40"
   })
 }
 

@@ -19,13 +19,13 @@ def span(day, first, last):
 def ride(number, day, status):
     request = {"passenger": f"Passenger {number}", "phone": "07", "from": "Zennor", "to": "Truro",
                "hours": span(day, 10, 12), "needs": {"seats": 1, "wheelchairs": 0}}
-    return {"request": request, "status": status}
+    return {"request": request, "status": status, "estimate": 40, "real_miles": 65535 if day < 0 else None}
 
 
 def run(command):
     began = time.monotonic()
     ran = subprocess.run([os.environ["PROGRAM"], *command.split()], check=True, timeout=50,
-                         stdout=subprocess.PIPE, text=True)
+                         stdout=subprocess.PIPE, encoding="utf-8")
     print(f"{time.monotonic() - began:.2f} s  {command}")
     return ran.stdout
 
@@ -48,7 +48,12 @@ run("decline 30001 driver-0")
 run("assign 30001 driver-1")
 run("cancel 30001")
 run("cancel 1 --not-driven")
-run(f"request {date(9)} 10:00-11:00 --passenger Jago --phone 07 --from Paul --to Truro")
+run("estimate 30002 65535")
+run("drove 2 65535")
+statement = run("statement 0000-01-01 9999-12-31 --pence 1000").splitlines()
+assert len(statement) == 2 + 200 + 29_999
+assert statement[-1] == f"Total: {29_999 * 65535} miles, £{29_999 * 655350}.00"
+run(f"request {date(9)} 10:00-11:00 --passenger Jago --phone 07 --from Paul --to Truro --miles 40")
 run(f"busy driver-2 {date(1)} 09:00-17:00 --days 366 --weeks 53")
 assert run(f"free driver-2 {date(1)} 09:00-17:00 --days 366 --weeks 53").count("Still busy") == 730
 run(f"free driver-2 {date(1)} 09:00-17:00 --days 366 --weeks 53 --clear-busy")
