@@ -44,7 +44,20 @@ pub fn recent_mileage(drivers: Map<Name, Driver>, rides: [Ride], today: Date) ->
 }
 
 pub fn count_ride(edit mileage: Map<Name, Int>, ride: Ride, today: Date) {
+  claim every name, miles in old mileage {
+    mileage.get(name) is some(total)
+      and total == miles + if ride.holder() == name { miles_that_count(ride, today) } else { 0 }
+  }
+
   if counted_miles(ride, today) is some(miles) and ride.holder() is some(name) {
     mileage[name] += miles
   }
+}
+
+// No miles are counted twice: between them, two drivers never have more than the rides come to.
+pub proof fn no_ride_counts_twice(rides: [Ride], first: Name, second: Name, today: Date) {
+  require first != second
+
+  claim miles_on_rides(rides, first, today) + miles_on_rides(rides, second, today)
+    <= rides.sum(ride => Int(ride.real_miles else ride.estimate else 0))
 }

@@ -1,8 +1,10 @@
 // The scheme's whole state, and every way in which it can change. Nothing here uses a port.
+part proofs/turns
+
 import json { Json }
 import time { Date }
 import ./drivers { Driver, Line, Miles, Name, Room }
-import ./mileage { count_ride, is_recent_mileage, miles_that_count, recent_mileage }
+import ./mileage { count_ride, is_recent_mileage, miles_on_rides, miles_that_count, recent_mileage }
 import ./post { Post }
 import ./rides { Pass, Request, Ride }
 import ./spans { Hours, Span }
@@ -546,24 +548,23 @@ pub fn Scheme.set_real_miles(edit self, index: Size, miles: Miles, now: Moment) 
   @rides[index].driver() else panic("a ride that's over has a driver")
 }
 
-// Returns the indexes of the wanted rides, earliest pickup first.
+// Returns the indexes of the wanted rides, by pickup and then number.
 pub fn Scheme.in_time_order(self, is_wanted: fn(Ride) -> Bool) -> List<Size> {
   claim every index in result { index < @rides.size and is_wanted(@rides[index]) }
   claim every index, ride in @rides {
     if is_wanted(ride) { result.has(index) }
   }
 
+  claim is_permutation(result, range_list(0, @rides.size).filter(index => is_wanted(@rides[index])))
+
   claim every later in 0..result.size {
-    every earlier in 0..later {
-      result[earlier] != result[later]
-        and @rides[result[earlier]].request.hours.start <= @rides[result[later]].request.hours.start
-    }
+    every earlier in 0..later { goes_before(@rides, result[earlier], result[later]) }
   }
 
   var indexes = List<Size>()
   for index, ride in @rides {
     invariant every later in 0..indexes.size {
-      indexes[later] < index and every earlier in 0..later { indexes[earlier] != indexes[later] }
+      indexes[later] < index and every earlier in 0..later { indexes[earlier] < indexes[later] }
     }
 
     if is_wanted(ride) { indexes.push(index) }
@@ -749,6 +750,7 @@ spec fn held_by_then(rides: [Ride], at: Int, name: Name, index: Int, was: [Ride]
 
 // What the driver's rides added to their mileage at the moment when ride `index` had its pick.
 spec fn miles_by_then(rides: [Ride], name: Name, index: Int, was: [Ride], today: Date) -> Int {
+  opaque
   range_list(0, rides.size).sum(at => {
     if held_by_then(rides, at, name, index, was) { miles_that_count(rides[at], today) } else { 0 }
   })
@@ -813,7 +815,30 @@ pub fn Scheme.catch_up(edit self, now: Moment) {
   }
 
   @close_all_overdue(now)
+  spec closed = @rides
   @offer_all_waiting(now)
+
+  // Nobody is asked again about an offer that has just run out, so it doesn't count either way.
+  prove every at, ride in @rides {
+    if ride.holder() is some(name) { (was[at].holder() == name) == (closed[at].holder() == name) }
+  }
+
+  prove every index in 0..was.size {
+    every name: Name {
+      miles_by_then(@rides, name, index, was, date_of(now))
+        == miles_by_then(@rides, name, index, closed, date_of(now))
+    }
+  } by {
+    same_rides_same_miles(@rides, was, @rides, closed, name, index, date_of(now))
+  }
+
+  prove every index, ride in closed {
+    if ride.status is :waiting and now < ride.request.hours.start {
+      @skips_nobody(index, was, date_of(now))
+    }
+  } by {
+    prove @skips_nobody(index, closed, date_of(now))
+  }
 }
 
 fn Scheme.close_all_overdue(edit self, now: Moment) {
@@ -843,6 +868,8 @@ spec fn is_overdue(ride: Ride, now: Moment) -> Bool {
 spec fn Scheme.is_at_most_offered(self, was: Ride, ride: Ride, now: Moment) -> Bool {
   identical(ride.passes, was.passes)
     and ride.request == was.request
+    and ride.estimate == was.estimate
+    and ride.real_miles == was.real_miles
     and (ride.status == was.status
       or (was.status is :waiting
         and ride.status is :offered(_, deadline)
@@ -877,7 +904,46 @@ fn Scheme.offer_all_waiting(edit self, now: Moment) {
     invariant every at in queue[..done] { @had_its_pick(at, was, now) }
     invariant is_recent_mileage(mileage, @drivers, @rides, today)
 
+    spec before = self
+    prove not queue[..done].has(index)
+      and was[index].status is :waiting
+      and @rides[index].status is :waiting
+    prove every at in queue[..done] { goes_before(@rides, at, index) }
+    prove every at, ride in @rides {
+      ride.status == was[at].status or goes_before(@rides, at, index)
+    }
+
+    prove every name: Name {
+      miles_by_then(@rides, name, index, was, today) == miles_on_rides(@rides, name, today)
+    } by {
+      miles_by_now(@rides, name, index, was, today)
+    }
+
     @offer(index, now, mileage)
+    prove is_one_pick(before.rides, @rides, index)
+    proof a_pick_leaves_the_past(before.rides, @rides, index, index, was, today)
+    prove every name, driver in @drivers {
+      mileage[name]
+        == driver.recent_other_miles(today) + miles_by_then(@rides, name, index, was, today)
+    }
+
+    prove every name, _ in @drivers {
+      if before.is_able(name, before.rides[index])
+          and not before.is_suitable(name, before.rides[index]) {
+        @is_taken_first(name, index, was)
+      }
+    }
+
+    prove @had_its_pick(index, was, now)
+    prove every at in queue[..done] { @had_its_pick(at, was, now) } by {
+      a_pick_leaves_the_past(before.rides, @rides, index, at, was, today)
+      prove before.had_its_pick(at, was, now)
+      prove every name: Name {
+        if before.is_taken_first(name, at, was) { @is_taken_first(name, at, was) }
+      }
+    }
+
+    proof a_pick_adds_its_miles(before.rides, @rides, index, today)
     count_ride(edit mileage, @rides[index], today)  // Each offer counts before the next is made.
   }
 }

@@ -1,4 +1,6 @@
 // What each driver is owed for the rides that they drove.
+part proofs/payments
+
 import cli
 import time { Date }
 import ./drivers { Name }
@@ -16,20 +18,119 @@ pub type Pounds = Decimal(2)
 // `rides` has the rides' indexes.
 pub data Payment { driver: Name, rides: List<Size>, miles: Int, pay: Pounds }
 
+spec fn was_driven_by(ride: Ride, name: Name, period: Period, now: Moment) -> Bool {
+  ride.driver() == name
+    and ride.request.hours.end <= now
+    and period.first.day_number() <= ride.pickup_date().day_number() <= period.last.day_number()
+}
+
+spec fn miles_driven_by(rides: [Ride], name: Name, period: Period, now: Moment) -> Int {
+  rides.sum(ride => {
+    if was_driven_by(ride, name, period, now) and ride.real_miles is some(miles) {
+      Int(miles)
+    } else {
+      0
+    }
+  })
+}
+
+spec fn pence_paid_to(owed: [Payment], name: Name) -> Int {
+  owed.sum(payment => if payment.driver == name { payment.pay.units } else { 0 })
+}
+
 fn is_on_statement(ride: Ride, period: Period, now: Moment) -> Bool {
   ride.is_over(now) and period.first <= ride.pickup_date() <= period.last
 }
 
 // Returns a payment for each driver who drove in the period, in name order.
 pub fn payments(scheme: Scheme, period: Period, rate: PenceAMile, now: Moment) -> List<Payment> {
+  // Each driver is paid for the real miles of their own rides, once, and for nothing else.
+  claim every name: Name {
+    pence_paid_to(result, name) == rate * miles_driven_by(scheme.rides, name, period, now)
+  }
+
+  claim every payment in result {
+    payment.miles == miles_driven_by(scheme.rides, payment.driver, period, now)
+      and payment.pay.units == rate * payment.miles
+  }
+
+  // Those rides are the ones that are listed.
+  claim every payment in result {
+    not payment.rides.is_empty() and every index in payment.rides {
+      scheme.rides.get(index) is some(ride) and was_driven_by(ride, payment.driver, period, now)
+    }
+  }
+
+  claim every index, ride in scheme.rides {
+    if ride.driver() is some(name) and was_driven_by(ride, name, period, now) {
+      any payment in result { payment.driver == name and payment.rides.has(index) }
+    }
+  }
+
   driven = scheme.in_time_order(ride => is_on_statement(ride, period, now))
+  names = scheme.drivers.keys().sorted()
   var owed = List<Payment>()
-  for driver in scheme.drivers.keys().sorted() {
+  for done, driver in names {
+    invariant every name: Name {
+      pence_paid_to(owed, name)
+        == if names[..done].has(name) {
+          rate * miles_driven_by(scheme.rides, name, period, now)
+        } else {
+          0
+        }
+    }
+
+    invariant every payment in owed {
+      payment.miles == miles_driven_by(scheme.rides, payment.driver, period, now)
+        and payment.pay.units == rate * payment.miles
+    }
+
+    invariant every index, ride in scheme.rides {
+      if ride.driver() is some(name)
+          and was_driven_by(ride, name, period, now)
+          and names[..done].has(name) {
+        any payment in owed { payment.driver == name and payment.rides.has(index) }
+      }
+    }
+
+    prove not names[..done].has(driver)
     rides = driven.filter(index => scheme.rides[index].driver() == driver)
-    if rides.is_empty() { continue }
     miles = rides.sum(index => Int(scheme.rides[index].real_miles else 0))
+    proof listed_miles(scheme.rides, driven, driver, period, now)
+    prove miles == miles_driven_by(scheme.rides, driver, period, now)
+    if rides.is_empty() { continue }
     owed.push(Payment { driver, rides, miles, pay: Pounds.units(miles * rate) })
   }
 
+  prove every name: Name {
+    names.has(name) or miles_driven_by(scheme.rides, name, period, now) == 0
+  } by {
+    if not names.has(name) {
+      prove every ride in scheme.rides { ride.driver() != name }
+    }
+  }
+
   owed
+}
+
+// Nobody gains or loses by where one statement ends and the next begins.
+pub proof fn splitting_pays_the_same(
+  scheme: Scheme,
+  early: Period,
+  late: Period,
+  whole: Period,
+  rate: PenceAMile,
+  now: Moment,
+  name: Name,
+) {
+  require early.first == whole.first and late.last == whole.last
+  require late.first.day_number() == early.last.day_number() + 1
+
+  claim pence_paid_to(payments(scheme, early, rate, now), name)
+      + pence_paid_to(payments(scheme, late, rate, now), name)
+    == pence_paid_to(payments(scheme, whole, rate, now), name)
+
+  prove miles_driven_by(scheme.rides, name, early, now)
+      + miles_driven_by(scheme.rides, name, late, now)
+    == miles_driven_by(scheme.rides, name, whole, now)
 }

@@ -1,0 +1,85 @@
+// Lemmas for the proof that each offer goes by the mileage at its own moment.
+part of scheme
+
+// All that happened from `before` to `after` is that ride `index`, which was waiting, had its pick.
+spec fn is_one_pick(before: [Ride], after: [Ride], index: Int) -> Bool {
+  after.size == before.size
+    and 0 <= index < before.size
+    and before[index].status is :waiting
+    and identical(after[index], Ride { ..before[index], status: after[index].status })
+    and every at, ride in after { at == index or identical(ride, before[at]) }
+}
+
+proof fn same_rides_same_miles(
+  ours: [Ride],
+  our_was: [Ride],
+  theirs: [Ride],
+  their_was: [Ride],
+  name: Name,
+  index: Int,
+  today: Date,
+) {
+  require ours.size == theirs.size
+  require every at in 0..ours.size {
+    held_by_then(ours, at, name, index, our_was) == held_by_then(theirs, at, name, index, their_was)
+      and miles_that_count(ours[at], today) == miles_that_count(theirs[at], today)
+  }
+
+  claim miles_by_then(ours, name, index, our_was, today)
+    == miles_by_then(theirs, name, index, their_was, today)
+
+  sum_same(
+    range_list(0, ours.size),
+    at => if held_by_then(ours, at, name, index, our_was) {
+      miles_that_count(ours[at], today)
+    } else {
+      0
+    },
+    at => if held_by_then(theirs, at, name, index, their_was) {
+      miles_that_count(theirs[at], today)
+    } else {
+      0
+    },
+  )
+}
+
+// While no later ride has been offered, the mileage by then is the mileage now.
+proof fn miles_by_now(rides: [Ride], name: Name, index: Int, was: [Ride], today: Date) {
+  require every at, ride in rides {
+    held_by_then(rides, at, name, index, was) == (ride.holder() == name)
+  }
+
+  claim miles_by_then(rides, name, index, was, today) == miles_on_rides(rides, name, today)
+}
+
+// A pick changes nothing about the moment of that pick, or of an earlier one.
+proof fn a_pick_leaves_the_past(
+  before: [Ride],
+  after: [Ride],
+  picked: Int,
+  index: Int,
+  was: [Ride],
+  today: Date,
+) {
+  require is_one_pick(before, after, picked)
+  require was.get(picked) is some(ride) and ride.status is :waiting
+  require index == picked or goes_before(before, index, picked)
+
+  claim every name: Name {
+    miles_by_then(after, name, index, was, today) == miles_by_then(before, name, index, was, today)
+  } by {
+    same_rides_same_miles(after, was, before, was, name, index, today)
+  }
+}
+
+proof fn a_pick_adds_its_miles(before: [Ride], after: [Ride], picked: Int, today: Date) {
+  require is_one_pick(before, after, picked)
+
+  claim every name: Name {
+    miles_on_rides(after, name, today)
+      == miles_on_rides(before, name, today)
+        + if after[picked].holder() == name { miles_that_count(after[picked], today) } else { 0 }
+  } by {
+    prove identical(after, before.with_item_at(picked, after[picked]))
+  }
+}
