@@ -897,18 +897,16 @@ fn Scheme.offer_all_waiting(edit self, now: Moment) {
   var mileage = @mileage(today)
   queue = @in_time_order(ride => ride.status is :waiting)
   for done, index in queue {
-    invariant identical(@drivers, old @drivers)
-    invariant @rides.size == was.size
-      and every at, ride in @rides { @is_at_most_offered(was[at], ride, now) }
     invariant every at, ride in @rides { ride.status == was[at].status or queue[..done].has(at) }
-    invariant every at in queue[..done] { @had_its_pick(at, was, now) }
     invariant is_recent_mileage(mileage, @drivers, @rides, today)
+
+    // A pick that was fair at its own moment stays so, whatever is offered after it.
+    invariant every at in queue[..done] { @had_its_pick(at, was, now) }
 
     spec before = self
     prove not queue[..done].has(index)
       and was[index].status is :waiting
       and @rides[index].status is :waiting
-    prove every at in queue[..done] { goes_before(@rides, at, index) }
     prove every at, ride in @rides {
       ride.status == was[at].status or goes_before(@rides, at, index)
     }
@@ -920,7 +918,6 @@ fn Scheme.offer_all_waiting(edit self, now: Moment) {
     }
 
     @offer(index, now, mileage)
-    prove is_one_pick(before.rides, @rides, index)
     proof a_pick_leaves_the_past(before.rides, @rides, index, index, was, today)
     prove every name, driver in @drivers {
       mileage[name]
@@ -937,10 +934,6 @@ fn Scheme.offer_all_waiting(edit self, now: Moment) {
     prove @had_its_pick(index, was, now)
     prove every at in queue[..done] { @had_its_pick(at, was, now) } by {
       a_pick_leaves_the_past(before.rides, @rides, index, at, was, today)
-      prove before.had_its_pick(at, was, now)
-      prove every name: Name {
-        if before.is_taken_first(name, at, was) { @is_taken_first(name, at, was) }
-      }
     }
 
     proof a_pick_adds_its_miles(before.rides, @rides, index, today)

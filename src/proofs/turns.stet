@@ -27,20 +27,6 @@ proof fn same_rides_same_miles(
 
   claim miles_by_then(ours, name, index, our_was, today)
     == miles_by_then(theirs, name, index, their_was, today)
-
-  sum_same(
-    range_list(0, ours.size),
-    at => if held_by_then(ours, at, name, index, our_was) {
-      miles_that_count(ours[at], today)
-    } else {
-      0
-    },
-    at => if held_by_then(theirs, at, name, index, their_was) {
-      miles_that_count(theirs[at], today)
-    } else {
-      0
-    },
-  )
 }
 
 // While no later ride has been offered, the mileage by then is the mileage now.
@@ -79,7 +65,5 @@ proof fn a_pick_adds_its_miles(before: [Ride], after: [Ride], picked: Int, today
     miles_on_rides(after, name, today)
       == miles_on_rides(before, name, today)
         + if after[picked].holder() == name { miles_that_count(after[picked], today) } else { 0 }
-  } by {
-    prove identical(after, before.with_item_at(picked, after[picked]))
   }
 }
