@@ -2,7 +2,8 @@
 
 Offers each village ride to one volunteer driver after another, least recent mileage first. There is
 no background service: every command locks the scheme's folder, moves overdue offers on, and then
-does its own work. It prints a day sheet, and a list of the rides that need a phone call.
+does its own work. It prints a day sheet, a list of the rides that need a phone call, and a mileage
+statement.
 
 ## Running it
 `stet build` makes the program, as tmp/main. Put it on your PATH as `rides`.
@@ -16,10 +17,10 @@ rides add-driver ann --phone '01736 000001' --seats 3
 rides add-driver bob --phone '01736 000002' --seats 2 --wheelchairs 1
 rides free ann $day 09:00-17:00 --weeks 4
 rides free bob $day 09:00-13:00
-rides miles bob $(date +%F) 25
+rides miles bob $(date +%F) 25          # driving that wasn't on a ride
 
 # The hours are all the time that the driver is needed, including the way home.
-rides request $day 10:00-12:00 --passenger 'Mrs Jago' --phone '01736 000003' --from Zennor --to Truro
+rides request $day 10:00-12:00 --passenger 'Mrs Jago' --phone '01736 000003' --from Zennor --to Truro --miles 40
 cat $RIDES_DIR/outbox/ann/*             # ann has driven least, so she is asked first
 rides decline 1 ann                     # it goes to bob
 rides accept 1 bob
@@ -27,8 +28,17 @@ rides accept 1 bob
 rides request $day 14:00-15:00 --passenger 'Mr Kitto' --phone '01736 000004' --from Paul --to Hayle --wheelchairs 1
 rides calls                             # only bob has the room, and he isn't listed as free
 rides assign 2 bob                      # he said yes on the phone
+rides estimate 2 15                     # for the driver's round trip, as --miles is
 rides sheet $day
+
+# Once a ride is over, enter its real miles. Only those are paid.
+rides drove 1 43
+rides statement $day $day               # at 45p a mile, or give --pence
 ```
+
+A ride's miles count toward the recent mileage of whoever has it or its offer. `rides miles` is for
+driving that isn't on a ride, and adds to them. **Don't enter a journey both ways,** or it counts twice.
+If a ride's miles are already in a day's figure, take them out when you give the ride its own.
 
 `rides expire` only catches up. `rides --help` has the rest: `busy`, `cancel`, `change-driver`,
 `driver` and `drivers`. NOTES.md has the finer rules.
@@ -44,10 +54,10 @@ files in outbox/DRIVER/, which can be removed once passed on.
 If a command runs with the clock ahead, bookings carry on as before once it's put right. But offers that
 ran out under the wrong clock stay run out: those drivers aren't asked again, and need `assign`. And
 while that clock says that a ride is over, its driver can give up the room or the hours for it. They
-stay on the day sheet until they decline.
+stay on the day sheet until they decline, and the ride isn't on the call list.
 
-A scheme that was saved before there were busy hours opens with none. Older versions of the program
-refuse it once this one has saved it, so update every coordinator's copy together.
+A scheme that was saved before there were busy hours, or miles on rides, opens with none. Older versions
+of the program may refuse it once this one has saved it, so update every coordinator's copy together.
 
 | Exit code | Meaning |
 |-|-|
@@ -86,14 +96,24 @@ These hold of the scheme as one command changes it.
   The extra time for an offer that couldn't be written is only tested.
 - An offer only ends early if its ride is accepted, declined, assigned or cancelled, or if its driver
   is assigned a clashing ride or no longer has the room or the free hours.
-- Each offer goes to a suitable driver. One with less recent mileage is only passed over, and a ride
-  only goes without, if that driver holds a clashing ride that they had already or whose pickup is no
-  later.
-- Recent mileage is the sum of the miles entered for the 28 days that end today. Turning the clock
-  into today's date is only tested.
+- Rides have their pick by pickup and then number. Each offer goes to a suitable driver, and none had
+  less recent mileage at that moment, counting the offers just made. A ride only goes without if all
+  who could drive it held a clashing ride by then.
+- Recent mileage is what `miles` entered for the 28 days that end today, plus the rides that the driver
+  has or holds the offer of now, from those days on. Each counts once, and for nobody else: its real
+  miles, or else its estimate. Turning the clock or a pickup into a UK date is only tested.
 - `busy` makes just the moments given busy and not free, or changes nothing if it's refused. `free`
   frees just the moments given that aren't busy, or all of them with `--clear-busy`. Nothing else
   removes busy hours. Turning typed hours into moments, and printing them, is only tested.
+
+**Miles and statements**
+- A ride's estimate and real miles are the last that were entered, except that the real miles go if it
+  loses its driver. They're only taken for a ride that has a driver and is over. Entering either figure
+  changes nothing else.
+- A statement lists just the rides that have a driver and are over, with a pickup date in its period,
+  each under its own driver. It pays each driver exactly their real miles on those rides, at its rate.
+- Splitting its dates between two statements, at the same moment and rate, pays each driver the same in
+  all. The order of a statement's lines, its total and printing it are only tested.
 
 **Messages**
 - Whoever gains or loses an offer or a ride is owed a message until one has been written. Each unsent
@@ -107,8 +127,8 @@ These hold of the scheme as one command changes it.
 - The folder's files can only be reached while its lock is held. A command takes the lock once, for
   itself alone, and before it reads the clock.
 - Every command starts on a scheme that has caught up to that time, and catches up again before its
-  own change is saved. What's saved has the drivers, requests, bookings and cancellations that the
-  command left.
+  own change is saved. What's saved has the drivers, requests, miles, bookings and cancellations that
+  the command left.
 - A save, unless nothing has changed, comes before any message is written, and before a command is
   reported as done. What a save puts on the disk, and whether it survives a crash, is only tested.
 
@@ -117,16 +137,17 @@ also don't rule out a panic.
 
 ## What's checked whenever the scheme is read
 A file is reported as damaged, and left alone, if it has overlapping rides, a driver without the room,
-an offer outside free hours or in busy ones, hours out of order, a ride held by an unknown driver, an
-unsent message that breaks the rule above, or a message number so large that they could run out. Rides
-that have ever been over, even by a wrong clock, aren't checked for room, or against each other.
+an offer outside free hours or in busy ones, hours out of order, a ride held by an unknown driver, real
+miles on a ride with no driver, an unsent message that breaks the rule above, or a message number so
+large that they could run out. Rides that have ever been over, even by a wrong clock, aren't checked for
+room, or against each other.
 
 ## What's only tested
 - Commands that run at once act as if in turn. Pairs are interleaved at each file operation in a
   simulation, and real processes race for offers as they run out.
 - A kill, a power cut or a failing disk leaves each kind of command that changes the scheme done or
   not done, and its messages still arrive.
-- Ties, extended deadlines, what each driver is told and the rides on the printed call list
+- Ties, extended deadlines, what each driver is told, statements and the rides on the printed call list
   agree with a plain model, as miles grow old, outboxes break and the clock is put forward and back.
 - The Free, Busy and Still busy lines agree with a plain diary, in whatever order hours are entered.
 - A journey that's entered twice is recognized, whatever its capitals, spaces and punctuation.
