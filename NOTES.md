@@ -1,7 +1,10 @@
 # Notes
 
 ## Open questions about the spec
-None.
+- What should `move` do if the ride's driver is booked for another ride at the new hours? The ticket says
+  that a booked ride keeps its driver, and lists no such refusal, but rule 2 forbids the overlap. For now
+  the move is refused, as `assign` would be, so that no passenger loses a driver unnoticed. Once the
+  driver has declined one of the two rides, it goes through.
 
 ## Rules that must always hold
 1. A ride never has two drivers, even when a late acceptance races with the next offer.
@@ -20,10 +23,13 @@ None.
 10. A ride's miles count once at most, and only for the driver who has it or its offer now.
 11. A statement pays just the real miles of its rides. Splitting its dates between two statements pays
     each driver the same in all.
+12. A move changes nothing that was entered for a ride but its hours.
+13. Whoever had a ride or its offer is written to when it moves.
 
 ## Other rules
 - A driver is suitable if their free hours cover the whole ride, they have the room, they have no
-  overlapping busy hours, offer or booking, and they haven't declined that ride or let its offer run out.
+  overlapping busy hours, offer or booking, and they haven't declined that ride or let its offer run out
+  since it last moved.
 - Recent mileage is what `miles` entered for the last 28 days, today included, plus each ride that the
   driver is booked for, drove or holds the offer of, if its pickup date is in those days or any time
   ahead. A ride counts its real figure, else its estimate, else nothing.
@@ -64,6 +70,16 @@ None.
   cancelled like any other. The option makes no difference to other rides, missed ones included.
 - `assign` ignores free hours, busy hours and earlier refusals, and withdraws any offers in its way. The
   busy hours stay recorded.
+- `move` keeps a booked ride's driver, whatever their free and busy hours, and sends them a new booking.
+  It withdraws their offers of other rides at the new hours, which go on in turn.
+- A moved ride with no driver, even a missed one, is offered afresh, under its old number. Any open offer
+  is withdrawn. If that driver is asked again at once, the new offer is their only letter about it.
+- `move` is refused for a ride that's unknown, cancelled or over, then for hours that a request would be
+  refused, leaving the ride itself aside, and then if its driver has another ride in those hours.
+- A move to the hours that a ride has already changes nothing and sends nothing. It's still refused if
+  the ride is cancelled or over, or if a request would be.
+- A letter gives the ride's hours as they are when it's written, so a withdrawal after a move gives the
+  new ones. An acceptance or a refusal that's entered after a move is taken to be for the new hours.
 - Busy hours are remembered, whether or not they were free. Those that touch or overlap join into one
   stretch. A refused `busy` records nothing.
 - `free` leaves busy hours busy and frees the rest. It prints each whole stretch that overlaps the hours
@@ -73,7 +89,8 @@ None.
   booking would no longer suit.
 - A request is refused if its hours have passed, or if the same passenger already has an overlapping
   ride from the same place, even with another phone number. Capitals, spaces and punctuation make no
-  difference to a name or a place. To change a ride, cancel it and enter it again.
+  difference to a name or a place. To change a ride's passenger, phone, places or needs, cancel it and
+  enter it again.
 - Hours that pass midnight are written as 22:00-01:00+1. They can't start or end in the hour that
   the clocks skip or repeat. `--days` and `--weeks` each go up to a year.
 - Only the booked driver is told the passenger's name and phone number.
@@ -90,3 +107,5 @@ None.
 - A driver who gave up a ride's room while a wrong clock had it over keeps the ride until they decline.
   They can't give up any more of what it needs, but their other details can be changed. The ride stays
   off the call list.
+- A ride that was only over by a wrong clock can be moved. It keeps its driver, even one whose room went,
+  and any real miles.
