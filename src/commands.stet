@@ -20,6 +20,7 @@ pub type Command =
   | accept(ride: RideNumber, name: Name)  // a driver accepts an offer
   | decline(ride: RideNumber, name: Name)  // a driver refuses an offer, or gives a ride back
   | assign(ride: RideNumber, name: Name)  // book a driver who said yes on the phone
+  | move(ride: RideNumber, date: Date, hours: ClockRange)  // give a ride new hours
   | cancel(ride: RideNumber, Cancelling)  // call a ride off
   | estimate(ride: RideNumber, miles: Miles)  // set a ride's estimated miles
   | drove(ride: RideNumber, miles: Miles)  // set the real miles of a ride that's over
@@ -180,6 +181,10 @@ pub fn run(command: Command, edit scheme: Scheme, now: Moment) -> Text {
     }
     :assign(ride, name) => {
       scheme.assign(ride - 1, name, now)
+      outcome(edit scheme, ride - 1, now)
+    }
+    :move(ride, date, hours) => {
+      scheme.move_ride(ride - 1, hours.on(date), now)
       outcome(edit scheme, ride - 1, now)
     }
     :cancel(ride, cancelling) => {

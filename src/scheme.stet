@@ -91,8 +91,10 @@ pub type Scheme {
   },
     "a message says something that isn't so"
 
-  // No ride is removed, and what was asked for never changes.
-  claim every method { keeps_requests((old self).rides, @rides) }
+  // No ride is removed, and what was asked for never changes, except for the hours of one that
+  // moves.
+  claim every method { keeps_all_but_hours((old self).rides, @rides) }
+  claim every method except [move_ride] { keeps_requests((old self).rides, @rides) }
 
   // Only these four give a ride a driver or take one away, and each says below when it does.
   claim every method except [accept, assign, decline, cancel] {
@@ -119,6 +121,7 @@ pub type Scheme {
     accept,
     decline,
     assign,
+    move_ride,
     cancel,
     change_driver,
     mark_busy,
@@ -136,7 +139,8 @@ pub type Scheme {
   claim every method except [cancel] { keeps_cancellations((old self).rides, @rides) }
 
   // A driver only loses their turn by declining, or when `catch_up` finds their offer overdue.
-  claim every method except [decline, catch_up, close_all_overdue, close_if_overdue] {
+  // They only get it back if the ride moves.
+  claim every method except [decline, move_ride, catch_up, close_all_overdue, close_if_overdue] {
     keeps_passes((old self).rides, @rides)
   }
 
@@ -178,6 +182,12 @@ pub Scheme is Json { is_saved = true }
 
 spec fn keeps_requests(was: [Ride], now: [Ride]) -> Bool {
   was.size <= now.size and every index, ride in was { now[index].request == ride.request }
+}
+
+spec fn keeps_all_but_hours(was: [Ride], now: [Ride]) -> Bool {
+  was.size <= now.size and every index, ride in was {
+    now[index].request == Request { ..ride.request, hours: now[index].request.hours }
+  }
 }
 
 spec fn keeps_estimates(was: [Ride], now: [Ride]) -> Bool {
@@ -1056,7 +1066,7 @@ pub fn Scheme.assign(edit self, index: Size, name: Name, now: Moment) {
   }
 
   if not has_room { fail Refusal.no_room(name, index) }
-  if @booking_during(name, request.hours) is some(other) { fail Refusal.clash(name, other) }
+  if @booking_during(name, request.hours, index) is some(other) { fail Refusal.clash(name, other) }
 
   @withdraw(index)
   @withdraw_during(name, request.hours)
@@ -1079,9 +1089,55 @@ fn Scheme.withdraw_during(edit self, name: Name, hours: Span) {
   }
 }
 
-// Returns the index of a ride that the driver has agreed to in those hours.
-fn Scheme.booking_during(self, name: Name, hours: Span) -> Size? {
-  @rides.find_where(ride => ride.request.hours.overlaps(hours) and ride.driver() == name)
+// Returns the index of another ride that the driver has agreed to in those hours.
+fn Scheme.booking_during(self, name: Name, hours: Span, besides: Size) -> Size? {
+  @find_other(besides, ride => ride.request.hours.overlaps(hours) and ride.driver() == name)
+}
+
+fn Scheme.find_other(self, besides: Size, is_wanted: fn(Ride) -> Bool) -> Size? {
+  for index, ride in @rides {
+    if index != besides and is_wanted(ride) { return index }
+  }
+
+  none
+}
+
+// A booked ride keeps its driver, who has said yes on the phone, so it's placed as `assign` would
+// place it. Any other is left waiting, for `catch_up` to offer.
+pub fn Scheme.move_ride(edit self, index: Size, hours: Span, now: Moment) {
+  // No other ride moves, and nobody gets their turn at another back.
+  claim @rides.size == (old @rides).size and every at, was in old @rides {
+    at == index or identical(@rides[at], Ride { ..was, status: @rides[at].status })
+  }
+
+  // The only other offers that it withdraws are its own driver's, for the new hours.
+  claim every at, was in old @rides {
+    at == index
+      or keeps_offer(old @rides, @rides, at)
+      or (was.asked() == @rides[index].driver() and was.request.hours.overlaps(hours))
+  }
+
+  ride = copy @ride(index)
+  if ride.status is :cancelled { fail Refusal.is_cancelled(index) }
+  if ride.is_over(now) { fail Refusal.is_over(index) }
+  if hours.end <= now { fail Refusal.in_the_past }
+
+  request = Request { ..ride.request, hours }
+  if @find_other(index, other => other.is_same_journey(request)) is some(twin) {
+    fail Refusal.already_entered(twin)
+  }
+
+  if hours == ride.request.hours { return }
+  if ride.driver() is some(name) {
+    if @booking_during(name, hours, index) is some(other) { fail Refusal.clash(name, other) }
+    @withdraw_during(name, hours)
+    @post.tell(name, index, :booked)
+  } else {
+    @withdraw(index)
+  }
+
+  @rides[index].request = request
+  @rides[index].passes = Map()
 }
 
 // A mistyped number mustn't erase who drove a ride, so one that's over needs `not_driven`.
