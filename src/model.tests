@@ -5,6 +5,7 @@ import ./post { News }
 import ./reports { call_list, mileage_statement }
 import ./rides { Status }
 import ./scheme { Scheme }
+import ./spans { Span }
 import ./statement { Period }
 import ./uk_time { date_of }
 
@@ -43,6 +44,7 @@ type Step =
   | accept(Few, Who)
   | decline(Few, Who)
   | assign(Few, Who)
+  | move(Few, Slot)
   | cancel(Few, not_driven: Bool)
   | set_miles(Who, Day, Few)
   | estimate(Few, miles: Few)
@@ -173,6 +175,7 @@ fn Model.apply(edit self, step: Step) -> Bool {
   if step is :accept(i, _)
         | :decline(i, _)
         | :assign(i, _)
+        | :move(i, _)
         | :cancel(i, _)
         | :estimate(i, _)
         | :drove(i, _)
@@ -226,6 +229,27 @@ fn Model.apply(edit self, step: Step) -> Bool {
       }
 
       @trips[i] = Trip { ..trip, asked: none, driver: who }
+    }
+    // Every trip has its own passenger, so none is the same journey as another.
+    :move(i, slot) => {
+      trip = copy @trips[i]
+      is_over = trip.driver is not none and trip.slot.after() <= now
+      if trip.is_cancelled or is_over or slot.after() <= now { return false }
+      if slot == trip.slot { return true }
+
+      if trip.driver is some(who) {
+        for j, other in @trips {
+          if j != i and other.driver == who and other.slot.hours().has_any(slot.hours()) {
+            return false
+          }
+        }
+
+        for edit other in @trips {
+          if other.asked == who and other.slot.hours().has_any(slot.hours()) { other.asked = none }
+        }
+      }
+
+      @trips[i] = Trip { ..trip, slot, asked: none, passed: Set(), declined: Set() }
     }
     :cancel(i, not_driven) => {
       trip = @trips[i]
@@ -387,6 +411,7 @@ fn take_step(edit scheme: Scheme, step: Step, now: Moment) {
     :accept(i, who) => scheme.accept(i, who.name, now)
     :decline(i, who) => scheme.decline(i, who.name, now)
     :assign(i, who) => scheme.assign(i, who.name, now)
+    :move(i, slot) => scheme.move_ride(i, between(slot.first(), slot.after()), now)
     :cancel(i, not_driven) => scheme.cancel(i, now, not_driven)
     :set_miles(who, day, miles) =>
       scheme.set_miles(who.name, date_of(at(24 * day.number)), u16(miles), date_of(now))
@@ -428,7 +453,7 @@ test "the scheme, the outboxes, the call list and the statements agree with a pl
     ]),
   }
 
-  var latest = Map<(Name, Int), News>()
+  var latest = Map<(Name, Int), News>(), hours_told = Map<(Name, Int), Span>()
   opening = earlier_miles.map(((who, day, miles)) => Step.set_miles(who, day, miles))
     + first_rides.map(((slot, load, estimate)) => Step.request(slot, load, estimate))
 
@@ -447,7 +472,11 @@ test "the scheme, the outboxes, the call list and the statements agree with a pl
 
     reachable = Who.all.filter(who => not model.volunteers[who].has_broken_outbox)
     written = scheme.post.unsent.filter(message => reachable.any(who => who.name == message.driver))
-    for message in written { latest[(message.driver, message.ride)] = message.news }
+    for message in written {
+      latest[(message.driver, message.ride)] = message.news
+      hours_told[(message.driver, message.ride)] = scheme.rides[message.ride].request.hours
+    }
+
     scheme.mark_sent(Set.of(written.map(message => message.number)))
 
     printed = lines_about_rides(call_list(scheme, at(model.now)))
@@ -467,6 +496,11 @@ test "the scheme, the outboxes, the call list and the statements agree with a pl
         status = Trip { ..trip, was_once_over: false }.status()
         truth: Status? = if (trip.asked else trip.driver) == who { status } else { none }
         expect belief(who.name, latest.get((who.name, i))) == truth
+
+        // Nobody turns up at a ride's old time.
+        if truth is not none {
+          expect hours_told[(who.name, i)] == between(trip.slot.first(), trip.slot.after())
+        }
       }
     }
   }
