@@ -1052,6 +1052,7 @@ table Rival   | arguments: Str {
   decline     | "decline 1 ann"
   expire      | "expire"
   assign      | "assign 1 bob"
+  move        | "move 1 2027-01-08 15:00-16:00"
   cancel      | "cancel 1"
   estimate    | "estimate 1 40"
   busy        | "busy ann 2027-01-08 14:00-15:00"
@@ -1106,6 +1107,7 @@ test "whatever fails, a change and its messages happen completely or not at all"
     (25h, "accept 1 ann"),
     (25h, "decline 1 ann"),
     (25h, "assign 1 bob"),
+    (25h, "move 1 2027-01-08 10:00-11:00"),
     (25h, "cancel 1"),
     (31h, "expire"),
     (31h, "accept 1 bob"),
@@ -1154,6 +1156,52 @@ test "whatever fails, what's entered and the offers it moves are kept completely
     offers =
       output_of("sheet 2027-01-08").lines().filter_map(line => line.cut_text("offered to ").1)
     expect offers.map(offer => offer.cut(' ').0).join(" ") == asked
+  })
+}
+
+// Ann is booked for ride 1, and has the offer of ride 2 until its pickup at 10:00.
+fn with_booking_and_offer(scene: fn()) {
+  with_scheme("--answer-time 100h", () => {
+    enter_drivers()
+    _ = output_of(request("Jago", "2027-01-08 14:00-15:00"))
+    _ = output_of("accept 1 ann")
+    expect output_of(request("Kerra", "2027-01-08 10:00-11:00")).contains("offered to ann")
+    scene()
+  })
+}
+
+const move_onto_ride_2 = "move 1 2027-01-08 10:30-11:30"
+
+test "whatever fails, a booking moves with all its letters or not at all" with scenarios {
+  with_booking_and_offer(() => check_all_or_nothing(move_onto_ride_2, reads: ["sheet 2027-01-08"]))
+}
+
+test "of a move and an acceptance that race for a driver's hours, only one wins" with scenarios {
+  with_booking_and_offer(() => {
+    rivals: List<Text> = [move_onto_ride_2, "accept 2 ann"]
+    if each(true, false) {
+      return check_concurrent(rivals[0], rivals[1], reads: ["sheet 2027-01-08"])
+    }
+
+    racers = each(rivals, rivals.reversed()).map(words => start_command(words))
+    exit_codes = racers.map(racer => racer.wait_for_exit(1m))
+    expect exit_codes.has(0) and exit_codes.has(1)
+  })
+}
+
+test "a driver whose outbox is broken is on the call list when their ride moves" with scenarios {
+  with_scheme(() => {
+    enter_drivers()
+    _ = output_of(request("Jago", "2027-01-08 14:00-15:00"))
+    write_file("village/outbox/bob", "in the way")
+    _ = run_command("assign 1 bob")
+    expect run_command("move 1 2027-01-09 10:00-11:00").exit_code == 4
+    expect run_command("calls").stdout.starts_with("Tell bob (02)")
+
+    remove_file("village/outbox/bob")
+    _ = output_of("expire")
+    expect outbox("bob") == ["00000004-ride-1-booked.txt"]
+    expect letter_to("bob", "00000004-ride-1-booked").contains("When: Sat 2027-01-09 10:00-11:00")
   })
 }
 

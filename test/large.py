@@ -46,6 +46,8 @@ assert run("calls").count("No driver is left") == 600
 assert "booked with driver-0" in run("accept 30001 driver-0")
 run("decline 30001 driver-0")
 run("assign 30001 driver-1")
+assert "booked with driver-1" in run(f"move 30001 {date(6)} 10:00-12:00")
+assert "offered to" in run(f"move 31000 {date(7)} 10:00-12:00")
 run("cancel 30001")
 run("cancel 1 --not-driven")
 run("estimate 30002 65535")
