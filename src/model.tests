@@ -436,12 +436,7 @@ fn belief(name: Name, latest: News?) -> Status? {
   }
 }
 
-test "the scheme, the outboxes, the call list and the statements agree with a plain model" (
-  beginning: Beginning,
-  earlier_miles: [(Who, Day, Few); 3],
-  first_rides: [(Slot, Load, Few?); 3],
-  steps: List<Step>,
-) {
+fn expect_agreement(beginning: Beginning, steps: [Step]) {
   minibus = Room { seats: 2, wheelchairs: 2 }
   var scheme = scheme_of([("cat", van, 1), ("bob", minibus, 2), ("ann", car, 1)])
   var model = Model {
@@ -454,10 +449,7 @@ test "the scheme, the outboxes, the call list and the statements agree with a pl
   }
 
   var latest = Map<(Name, Int), News>(), hours_told = Map<(Name, Int), Span>()
-  opening = earlier_miles.map(((who, day, miles)) => Step.set_miles(who, day, miles))
-    + first_rides.map(((slot, load, estimate)) => Step.request(slot, load, estimate))
-
-  for step in opening + steps {
+  for step in steps {
     is_allowed = model.apply(step)
     model.catch_up()
 
@@ -504,4 +496,31 @@ test "the scheme, the outboxes, the call list and the statements agree with a pl
       }
     }
   }
+}
+
+test "the scheme, the outboxes, the call list and the statements agree with a plain model" (
+  beginning: Beginning,
+  earlier_miles: [(Who, Day, Few); 3],
+  first_rides: [(Slot, Load, Few?); 3],
+  steps: List<Step>,
+) {
+  opening = earlier_miles.map(((who, day, miles)) => Step.set_miles(who, day, miles))
+    + first_rides.map(((slot, load, estimate)) => Step.request(slot, load, estimate))
+
+  expect_agreement(beginning, opening + steps)
+}
+
+// Steps of every kind seldom move a ride that has been booked or passed on, so here each round may.
+test "they still agree when rides move again and again" (
+  beginning: Beginning,
+  first_rides: [(Slot, Few?); 4],
+  rounds: [(Step, Few, Who, Bool, Slot); 6],
+) {
+  load = Load { seats: 1, wheelchairs: 0 }
+  var steps = first_rides.map(((slot, estimate)) => Step.request(slot, load, estimate))
+  for (other, i, who, says_yes, slot) in rounds {
+    steps.append([other, if says_yes { :assign(i, who) } else { :decline(i, who) }, :move(i, slot)])
+  }
+
+  expect_agreement(beginning, steps)
 }
