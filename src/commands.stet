@@ -127,6 +127,31 @@ pub fn run(command: Command, edit scheme: Scheme, now: Moment) -> Text {
     }
   }
 
+  // Only `move` changes what was asked for, and only that ride's hours.
+  claim every index, ride in was.rides {
+    request = scheme.rides[index].request
+    request == ride.request
+      or (command is :move(number, _, _)
+        and number == index + 1
+        and request == Request { ..ride.request, hours: request.hours })
+  }
+
+  // No passenger loses their driver by a move, and no ride its miles.
+  claim if command is :move(_, _, _) {
+    every index, ride in was.rides {
+      scheme.rides[index].driver() == ride.driver()
+        and scheme.rides[index].estimate == ride.estimate
+        and scheme.rides[index].real_miles == ride.real_miles
+    }
+  }
+
+  // Nobody is left expecting a ride at its old time.
+  claim every index, ride in was.rides {
+    if ride.holder() is some(name) and scheme.rides[index].request.hours != ride.request.hours {
+      scheme.post.owes(name, index)
+    }
+  }
+
   // Only --clear-busy removes busy hours, and only that driver's.
   claim every name, driver in was.drivers {
     (command is :free(freed, _, _, _, freeing) and freed == name and freeing.clear_busy)

@@ -91,8 +91,7 @@ pub type Scheme {
   },
     "a message says something that isn't so"
 
-  // No ride is removed, and what was asked for never changes, except for the hours of one that
-  // moves.
+  // No ride is removed, and what was asked for never changes, except for a moved ride's hours.
   claim every method { keeps_all_but_hours((old self).rides, @rides) }
   claim every method except [move_ride] { keeps_requests((old self).rides, @rides) }
 
@@ -156,6 +155,9 @@ pub type Scheme {
 
   // Whoever gains or loses a ride, or whose offer becomes a booking, is owed a message about it.
   claim every method { tells_of_changes(old self, self) }
+
+  // So is whoever had a ride or its offer when its hours changed.
+  claim every method { tells_of_moves(old self, self) }
 
   // They're owed one until it has been sent, though later news may take its place.
   claim every method except [mark_sent] { keeps_owing((old self).post, @post) }
@@ -263,6 +265,14 @@ spec fn tells_of_changes(was: Scheme, now: Scheme) -> Bool {
       ((ride.asked() == name) == (earlier?.asked() == name)
           and (ride.driver() == name) == (earlier?.driver() == name))
         or now.post.owes(name, index)
+    }
+  }
+}
+
+spec fn tells_of_moves(was: Scheme, now: Scheme) -> Bool {
+  every index, ride in was.rides {
+    if ride.holder() is some(name) and now.rides.get(index)?.request.hours != ride.request.hours {
+      now.post.owes(name, index)
     }
   }
 }
@@ -1095,6 +1105,12 @@ fn Scheme.booking_during(self, name: Name, hours: Span, besides: Size) -> Size? 
 }
 
 fn Scheme.find_other(self, besides: Size, is_wanted: fn(Ride) -> Bool) -> Size? {
+  claim if result is some(found) {
+    found != besides and found < @rides.size and is_wanted(@rides[found])
+  } else {
+    every index, ride in @rides { index == besides or not is_wanted(ride) }
+  }
+
   for index, ride in @rides {
     if index != besides and is_wanted(ride) { return index }
   }
@@ -1102,9 +1118,38 @@ fn Scheme.find_other(self, besides: Size, is_wanted: fn(Ride) -> Bool) -> Size? 
   none
 }
 
+spec fn can_move(rides: [Ride], index: Int, ride: Ride, hours: Span, now: Moment) -> Bool {
+  ride.status is not :cancelled
+    and (ride.driver() is none or now < ride.request.hours.end)
+    and now < hours.end
+    and every at, other in rides {
+      clashes = ride.driver() is not none
+        and other.driver() == ride.driver()
+        and other.request.hours.overlaps(hours)
+        and hours != ride.request.hours
+      at == index or not (clashes or other.is_same_journey(Request { ..ride.request, hours }))
+    }
+}
+
 // A booked ride keeps its driver, who has said yes on the phone, so it's placed as `assign` would
 // place it. Any other is left waiting, for `catch_up` to offer.
 pub fn Scheme.move_ride(edit self, index: Size, hours: Span, now: Moment) {
+  claim succeeds
+    == (old @rides.get(index) is some(was) and can_move(old @rides, index, was, hours, now))
+
+  // A move that's refused, or is to the same hours, changes nothing and sends nothing.
+  claim if succeeds and (old @rides)[index].request.hours != hours {
+    was = (old @rides)[index]
+    ride = @rides[index]
+    ride.request == Request { ..was.request, hours }
+      and ride.estimate == was.estimate
+      and ride.real_miles == was.real_miles
+      and ride.passes.is_empty()
+      and ride.status == if was.driver() is none { :waiting } else { was.status }
+  } else {
+    identical(self, old self)
+  }
+
   // No other ride moves, and nobody gets their turn at another back.
   claim @rides.size == (old @rides).size and every at, was in old @rides {
     at == index or identical(@rides[at], Ride { ..was, status: @rides[at].status })
