@@ -29,6 +29,7 @@ rides request $day 14:00-15:00 --passenger 'Mr Kitto' --phone '01736 000004' --f
 rides calls                             # only bob has the room, and he isn't listed as free
 rides assign 2 bob                      # he said yes on the phone
 rides estimate 2 15                     # for the driver's round trip, as --miles is
+rides move 2 $day 15:00-16:00           # the appointment changed, and bob has agreed
 rides sheet $day
 
 # Once a ride is over, enter its real miles. Only those are paid.
@@ -43,7 +44,13 @@ If a ride's miles are already in a day's figure, take them out when you give the
 `rides expire` only catches up. `rides --help` has the rest: `busy`, `cancel`, `change-driver`,
 `driver` and `drivers`. NOTES.md has the finer rules.
 
-Enter an appointment with `rides busy`. It stands until `rides free` is given `--clear-busy`.
+`rides move RIDE DATE HOURS` gives a ride new hours, under the same number. **Ring a booked driver
+first:** they keep the ride even if they aren't free then, and get a new booking letter. Their offers of
+other rides in those hours are withdrawn, but if they're booked for another ride then, the move is refused
+until they decline one of the two. A ride with no driver is offered afresh. Either way, earlier refusals
+and unanswered offers are forgotten.
+
+Enter a driver's own appointment with `rides busy`. It stands until `rides free` is given `--clear-busy`.
 A ride that's over keeps its driver on the record, and `rides cancel` refuses it without `--not-driven`.
 
 If coordinators have their own logins, give them a group, and make its folder with `install -d -m
@@ -84,6 +91,11 @@ These hold of the scheme as one command changes it.
 - No ride is removed, and only cancelling calls one off. The calls to make are the rides with no
   driver or offer, and the offers that are unsent or within 24 hours of the pickup, earliest first.
   Each is listed for the right one of those reasons.
+- Only `move` changes a ride's hours. It keeps the ride's number, passenger, phone, places, needs, miles
+  and driver, forgets its refusals and unanswered offers, and withdraws any open offer of it.
+- A move is refused just when the ride is unknown, cancelled or over, the new hours have ended, the
+  journey is entered as another ride, or it would give the driver two rides at once. A move that's
+  refused, or is to the same hours, changes nothing. Recognizing the same journey is only tested.
 - The drivers worth ringing are those who have the room, haven't declined and have no clashing
   booking, least recent mileage first. Printing these two lists is only tested.
 
@@ -94,8 +106,9 @@ These hold of the scheme as one command changes it.
 - A new offer lasts for the answer time, or until the pickup if that's sooner. While it's recorded as
   written its deadline never moves, and the first catch-up from that deadline on ends the driver's turn.
   The extra time for an offer that couldn't be written is only tested.
-- An offer only ends early if its ride is accepted, declined, assigned or cancelled, or if its driver
-  is assigned a clashing ride or no longer has the room or the free hours.
+- An offer only ends early if its ride is accepted, declined, assigned, moved or cancelled, if its driver
+  is assigned a clashing ride or has one moved onto it, or if they no longer have the room or the free
+  hours.
 - Rides have their pick by pickup and then number. Each offer goes to a suitable driver, and none had
   less recent mileage at that moment, counting the offers just made. A ride only goes without if all
   who could drive it held a clashing ride by then.
@@ -118,6 +131,8 @@ These hold of the scheme as one command changes it.
 **Messages**
 - Whoever gains or loses an offer or a ride is owed a message until one has been written. Each unsent
   message names a real ride and driver, agrees with that ride's status, and has its own number.
+- Whoever had a ride or its offer when it moved is owed a message in the same way. That it gives the new
+  hours, and that a new offer is the only letter to a driver who is asked again, is only tested.
 - A command that's done has tried to write every message that's owed. That a delay ends in exit code 4
   is only tested.
 - A booking only goes to the outbox of the ride's own driver. No other letter depends on any
@@ -148,7 +163,8 @@ room, or against each other.
 - A kill, a power cut or a failing disk leaves each kind of command that changes the scheme done or
   not done, and its messages still arrive.
 - Ties, extended deadlines, what each driver is told, statements and the rides on the printed call list
-  agree with a plain model, as miles grow old, outboxes break and the clock is put forward and back.
+  agree with a plain model, as rides move, miles grow old, outboxes break and the clock is put forward
+  and back.
 - The Free, Busy and Still busy lines agree with a plain diary, in whatever order hours are entered.
 - A journey that's entered twice is recognized, whatever its capitals, spaces and punctuation.
 - Symbolic links in the folder aren't followed.
