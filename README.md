@@ -75,80 +75,90 @@ of the program may refuse it once this one has saved it, so update every coordin
 | 4 | Done, but the output was lost, or a message is delayed until a later command. |
 
 ## What's proved
-These hold of the scheme as one command changes it.
+These hold of the scheme as one command changes it. A ride is *over* once it has a driver and the present
+clock says that its hours have ended. *Catching up* ends overdue offers and makes new ones.
+
+The proofs don't cover reading the command line, turning dates and hours to and from UK time, or printing
+the lists. Those are only tested. Nor do they rule out a panic.
 
 **Rides**
 - Nobody is given an offer or a booking that overlaps another of their offers or rides.
-- Whoever holds an offer, or is given a booking, has the seats and the wheelchair room for it. An offer
+- Whoever is offered a ride, or becomes its driver, has the seats and the wheelchair room for it. An offer
   also lies within their free hours, and overlaps none of their busy hours.
-- Until the present clock says that a ride has ended, its driver can decline it, and no command takes
-  away room or free hours that it needs. That holds whatever the clock said earlier.
+- Until a ride is over, its driver can decline it, and can't give up room or free hours that it needs.
+  That holds whatever the clock said earlier, but room that went under a wrong clock stays gone.
 - A ride that's over keeps its driver, unless it's cancelled with `--not-driven`.
 - A driver's vehicle is the one that was last entered for them.
-- A ride has at most one driver. It only gets one by an acceptance of that driver's own open offer,
-  before the deadline, or by being assigned while it has none. It only loses one if that driver
-  declines, or it's cancelled.
-- No ride is removed, and only cancelling calls one off. The calls to make are the rides with no
-  driver or offer, and the offers that are unsent or within 24 hours of the pickup, earliest first.
-  Each is listed for the right one of those reasons.
+- A ride has at most one driver. It only gets one when they accept their own offer before its deadline,
+  or are assigned while it has none. It only loses one if that driver declines, or it's cancelled.
+- No ride is removed, and only cancelling calls one off.
+
+**Moves**
 - Only `move` changes a ride's hours. It keeps the ride's number, passenger, phone, places, needs, miles
-  and driver, forgets its refusals and unanswered offers, and withdraws any open offer of it.
-- A move is refused just when the ride is unknown, cancelled or over, the new hours have ended, the
-  journey is entered as another ride, or it would give the driver two rides at once. A move that's
-  refused, or is to the same hours, changes nothing. Recognizing the same journey is only tested.
-- The drivers worth ringing are those who have the room, haven't declined and have no clashing
-  booking, least recent mileage first. Printing these two lists is only tested.
+  and driver, forgets its refusals and unanswered offers, and withdraws any open offer of it. It doesn't
+  check the driver's room, free hours or busy hours.
+- A move is refused if the ride is unknown, cancelled or over, the new hours have ended, the journey is
+  entered as another ride, or its driver is booked for another ride then. Nothing else refuses one.
+  Recognizing the same journey is only tested.
+- A move that's refused, or is to the same hours, changes nothing, apart from the usual catching up.
+
+**The call list**
+- A ride needs a call if it isn't cancelled and has no driver or offer. So does one whose offer is
+  unsent, or still open within 24 hours of the pickup. Just those rides are listed, earliest first, each
+  with the right reason.
+- The drivers worth ringing are those who have the room, haven't declined and have no clashing booking,
+  even if they're busy. The lowest recent mileage comes first.
 
 **Who is asked**
+- A driver is *suitable* for a ride if they have the room, are free and not busy for all of it, have no
+  clashing offer or ride, and haven't had their turn at it. They have only had their turn if they
+  declined, or their offer ran out.
 - Only catching up makes offers. It leaves none overdue, and no ride waiting before its pickup while
-  a suitable driver could be asked. A driver is only marked as having had their turn when they
-  decline, or their offer runs out.
-- A new offer lasts for the answer time, or until the pickup if that's sooner. While it's recorded as
-  written its deadline never moves, and the first catch-up from that deadline on ends the driver's turn.
+  a suitable driver could be asked.
+- Rides are offered one at a time, by pickup and then number. Each goes to a suitable driver with the
+  lowest recent mileage, counting the offers just made. No ride goes without because a later one took
+  its driver in the same catching up.
+- A new offer lasts for the answer time, or until the pickup if that's sooner. Once its letter is recorded
+  as written, its deadline never moves, and the first command at or after it ends the driver's turn.
   The extra time for an offer that couldn't be written is only tested.
 - An offer only ends early if its ride is accepted, declined, assigned, moved or cancelled, if its driver
   is assigned a clashing ride or has one moved onto it, or if they no longer have the room or the free
   hours.
-- Rides have their pick by pickup and then number. Each offer goes to a suitable driver, and none had
-  less recent mileage at that moment, counting the offers just made. A ride only goes without if all
-  who could drive it held a clashing ride by then.
-- Recent mileage is what `miles` entered for the 28 days that end today, plus the rides that the driver
-  has or holds the offer of now, from those days on. Each counts once, and for nobody else: its real
-  miles, or else its estimate. Turning the clock or a pickup into a UK date is only tested.
-- `busy` makes just the moments given busy and not free, or changes nothing if it's refused. `free`
-  frees just the moments given that aren't busy, or all of them with `--clear-busy`. Nothing else
-  removes busy hours. Turning typed hours into moments, and printing them, is only tested.
+- Recent mileage is what `miles` entered for the 28 days that end today, plus each ride in those days or
+  later that the driver has, or holds the offer of. A ride counts once, and for nobody else: its real
+  miles, or else its estimate.
+- `busy` makes just the hours given busy and not free, or changes nothing if it's refused. `free` frees
+  just the hours given that aren't busy, or all of them with `--clear-busy`. Nothing else removes busy
+  hours.
 
 **Miles and statements**
-- A ride's estimate and real miles are the last that were entered, except that the real miles go if it
-  loses its driver. They're only taken for a ride that has a driver and is over. Entering either figure
-  changes nothing else.
-- A statement lists just the rides that have a driver and are over, with a pickup date in its period,
-  each under its own driver. It pays each driver exactly their real miles on those rides, at its rate.
+- A ride's estimate and real miles are the last that were entered. Entering either changes nothing else.
+- Real miles are only taken for a ride that's over, and they go if it loses its driver.
+- A statement lists just the rides that are over and have a pickup date in its period, each under its own
+  driver. It pays each driver exactly their real miles on those rides, at its rate. The order of its
+  lines and its total are only tested.
 - Splitting its dates between two statements, at the same moment and rate, pays each driver the same in
-  all. The order of a statement's lines, its total and printing it are only tested.
+  all.
 
 **Messages**
-- Whoever gains or loses an offer or a ride is owed a message until one has been written. Each unsent
-  message names a real ride and driver, agrees with that ride's status, and has its own number.
-- Whoever had a ride or its offer when it moved is owed a message in the same way. That it gives the new
-  hours, and that a new offer is the only letter to a driver who is asked again, is only tested.
+- Whoever gains or loses an offer or a ride, or has it when it moves, is owed a message until one has been
+  written. That a driver who is asked again after a move gets just the new offer is only tested.
+- Each unsent message has its own number, names a real ride and driver, and is right about whether that
+  driver has the ride, its offer or neither. A letter's words, including its hours and why a ride was
+  lost, are only tested.
 - A command that's done has tried to write every message that's owed. That a delay ends in exit code 4
   is only tested.
-- A booking only goes to the outbox of the ride's own driver. No other letter depends on any
-  passenger's name or phone number. That doesn't cover a name that's typed into `--from` or `--to`.
+- A booking only goes to the outbox of the ride's own driver. No other letter gives away a passenger's
+  name or phone number, unless it was typed into `--from` or `--to`.
 
 **Saving**
 - The folder's files can only be reached while its lock is held. A command takes the lock once, for
   itself alone, and before it reads the clock.
-- Every command starts on a scheme that has caught up to that time, and catches up again before its
-  own change is saved. What's saved has the drivers, requests, miles, bookings and cancellations that
-  the command left.
-- A save, unless nothing has changed, comes before any message is written, and before a command is
-  reported as done. What a save puts on the disk, and whether it survives a crash, is only tested.
-
-The proofs stop at the command line: that each command passes on what was typed is only tested. They
-also don't rule out a panic.
+- Every command catches up before its own work, and again before that work is saved.
+- What's saved has the drivers, requests, miles, bookings and cancellations that the command left. That it
+  also has the refusals, the open offers and the messages owed is only tested.
+- Any change is saved before a message is written, and before the command is reported as done. What a save
+  puts on the disk, and whether it survives a crash, is only tested.
 
 ## What's checked whenever the scheme is read
 A file is reported as damaged, and left alone, if it has overlapping rides, a driver without the room,
