@@ -820,6 +820,7 @@ test "a moved booking keeps its driver even when they're busy, and they get a ne
       Ride 1 is yours. The passenger is Jago (07).
 
       When: Fri 2027-01-08 23:00-01:00+1
+      Moved from: Fri 2027-01-08 14:00-15:00
       From: Zennor
       To: Truro
       Needs: 1 seat
@@ -1040,6 +1041,7 @@ test "messages that can't be written are on the call list" with scenarios {
     expect run_command("calls").stdout == """
       Tell bob (02), whose outbox can't be written:
         Ride 1 is cancelled. Please don't drive it.
+        When: Fri 2027-01-08 14:00-15:00
 
       """
   })
@@ -1202,6 +1204,56 @@ test "a driver whose outbox is broken is on the call list when their ride moves"
     _ = output_of("expire")
     expect outbox("bob") == ["00000004-ride-1-booked.txt"]
     expect letter_to("bob", "00000004-ride-1-booked").contains("When: Sat 2027-01-09 10:00-11:00")
+  })
+}
+
+test "a driver who is rung about a moved ride is given its new hours and its old ones"
+    with scenarios {
+  with_scheme(() => {
+    write_file("village/scheme.json", before_moves_bytes)
+    main_host().run_function(() => io.make_folders("village/outbox"))
+    write_file("village/outbox/bob", "in the way")
+    moved = run_command("move 1 2040-02-16 14:00-16:00")
+    expect (moved.exit_code, moved.stdout)
+      == (4, "Ride 1, Thu 2040-02-16 14:00-16:00: booked with bob (02)\n")
+
+    calls = run_command("calls")
+    expect calls.exit_code == 4 and calls.stdout.ends_with("""
+      Tell bob (02), whose outbox can't be written:
+        Ride 1 is yours. The passenger is Mrs Jago (08).
+        When: Thu 2040-02-16 14:00-16:00
+        Moved from: Tue 2040-02-14 10:00-11:00
+
+      """)
+  })
+}
+
+test "every kind of letter about a moved ride gives its hours before the latest move"
+    with scenarios {
+  with_open_offer(() => {
+    for name in ["ann", "bob"] { _ = output_of("free {name} 2027-01-10 09:00-17:00") }
+    _ = output_of("move 1 2027-01-09 10:00-11:00")
+    expect letter_to("ann", "00000002-ride-1-withdrawn")
+      .contains("When: Sat 2027-01-09 10:00-11:00\nMoved from: Fri 2027-01-08 14:00-15:00\nFrom:")
+
+    // Only the first of these counts.
+    _ = output_of("move 1 2027-01-10 12:00-13:00")
+    _ = output_of("move 1 2027-01-10 12:00-13:00")
+    expect_refusal("move 1 2026-01-10 12:00-13:00", "that time has already passed")
+
+    move_clock(4h)
+    for command in ["decline 1 bob", "assign 1 ann", "cancel 1"] { _ = output_of(command) }
+    for (driver, name) in [
+      ("ann", "00000003-ride-1-offer"),
+      ("ann", "00000004-ride-1-expired"),
+      ("bob", "00000005-ride-1-offer"),
+      ("bob", "00000006-ride-1-declined"),
+      ("ann", "00000007-ride-1-booked"),
+      ("ann", "00000008-ride-1-cancelled"),
+    ] {
+      expect letter_to(driver, name)
+        .contains("When: Sun 2027-01-10 12:00-13:00\nMoved from: Sat 2027-01-09 10:00-11:00\nFrom:")
+    }
   })
 }
 
