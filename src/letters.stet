@@ -41,6 +41,14 @@ fn miles_line(ride: Ride, news: News) -> Text {
 }
 
 pub fn letter(scheme: Scheme, message: Message) -> Text {
+  // Nobody is given a moved ride's hours without being told that it has moved.
+  spec told = scheme.rides[message.ride]
+  claim if told.moved_from is some(earlier) {
+    result.contains("When: {span_text(told.request.hours)}\nMoved from: {span_text(earlier)}\n")
+  } else {
+    result.contains("When: {span_text(told.request.hours)}\nFrom: ")
+  }
+
   ride = scheme.rides[message.ride]
   request = ride.request
   """

@@ -43,6 +43,7 @@ spec fn keeps_what_was_entered(left: Scheme, kept: Scheme) -> Bool {
       kept.rides[index].request == ride.request
         and kept.rides[index].estimate == ride.estimate
         and kept.rides[index].real_miles == ride.real_miles
+        and kept.rides[index].moved_from == ride.moved_from
         and kept.rides[index].driver() == ride.driver()
         and (kept.rides[index].status is :cancelled) == (ride.status is :cancelled)
     }

@@ -1,13 +1,14 @@
 // Compares the scheme with a plain model, which thinks in whole hours and calls none of its code.
 import ./drivers { Name, Room }
 import ./examples { at, between, car, request_for, scheme_of, van }
+import ./letters { letter }
 import ./post { News }
 import ./reports { call_list, mileage_statement }
 import ./rides { Status }
 import ./scheme { Scheme }
 import ./spans { Span }
 import ./statement { Period }
-import ./uk_time { date_of }
+import ./uk_time { date_of, span_text }
 
 type Who = ann | bob | cat
 type Few = Int where 0 <= it <= 3
@@ -84,6 +85,7 @@ data Trip {
   load: Load,
   estimate: Int?,
   real_miles: Int? = none,
+  moved_from: Slot? = none,
   asked: Who? = none,
   deadline: Int = 0,
   is_offer_written: Bool = false,
@@ -249,7 +251,14 @@ fn Model.apply(edit self, step: Step) -> Bool {
         }
       }
 
-      @trips[i] = Trip { ..trip, slot, asked: none, passed: Set(), declined: Set() }
+      @trips[i] = Trip {
+        ..trip,
+        slot,
+        moved_from: trip.slot,
+        asked: none,
+        passed: Set(),
+        declined: Set(),
+      }
     }
     :cancel(i, not_driven) => {
       trip = @trips[i]
@@ -297,6 +306,15 @@ fn Trip.status(self) -> Status {
 
   if @asked is some(who) { return :offered(who.name, at(@deadline)) }
   if @is_cancelled { :cancelled } else { :waiting }
+}
+
+fn Slot.typed(self) -> Text { span_text(between(@first(), @after())) }
+
+// Returns all that a driver should be told about the trip's hours.
+fn Trip.hours_lines(self) -> List<Text> {
+  var lines: List<Text> = ["When: {@slot.typed()}"]
+  if @moved_from is some(earlier) { lines.push("Moved from: {earlier.typed()}") }
+  lines
 }
 
 // Returns the call list's line on why to ring about this trip, if it has one. Each line says no
@@ -465,16 +483,28 @@ fn expect_agreement(beginning: Beginning, steps: [Step]) {
     reachable = Who.all.filter(who => not model.volunteers[who].has_broken_outbox)
     written = scheme.post.unsent.filter(message => reachable.any(who => who.name == message.driver))
     for message in written {
+      hours = model.trips[message.ride].hours_lines().join("\n")
+      expect letter(scheme, message).contains("\n\n{hours}\nFrom: ")
+
       latest[(message.driver, message.ride)] = message.news
       hours_told[(message.driver, message.ride)] = scheme.rides[message.ride].request.hours
     }
 
     scheme.mark_sent(Set.of(written.map(message => message.number)))
 
-    printed = lines_about_rides(call_list(scheme, at(model.now)))
+    calls = call_list(scheme, at(model.now))
+    printed = lines_about_rides(calls)
     beginnings = model.call_list()
     expect printed.size == beginnings.size
     for i, line in printed { expect line.starts_with(beginnings[i]) }
+
+    entries = calls.split_text("\n\n").filter(entry => entry.starts_with("Tell "))
+    by_phone = scheme.post.unsent.filter(message => message.news is not :offer(_))
+    expect entries.size == by_phone.size
+    for i, message in by_phone {
+      hours = model.trips[message.ride].hours_lines().map(line => "  {line}")
+      expect entries[i].lines()[2..].join("\n") == hours.join("\n")
+    }
 
     for (first, last) in [(1, 1), (2, 2), (1, 2)] {
       period = Period { first: date_of(at(24 * first)), last: date_of(at(24 * last)) }

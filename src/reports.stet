@@ -5,6 +5,7 @@ import ./calls { Call, calls_needed, worth_ringing }
 import ./drivers { Driver, Name, is_recent, miles_text }
 import ./letters
 import ./mileage { counted_miles, is_recent_mileage }
+import ./post { Message }
 import ./rides { Ride }
 import ./scheme { Scheme }
 import ./spans { Span }
@@ -103,12 +104,28 @@ pub fn call_list(scheme: Scheme, now: Moment) -> Text {
   var entries = calls_needed(scheme, now).map(call => call_entry(scheme, call, now, mileage))
   for message in scheme.post.unsent {
     if message.news is :offer(_) { continue }  // Its ride has an entry already.
-    entries.push(
-      "Tell {contact(scheme, message.driver)}, whose outbox can't be written:\n  {letters.opening(scheme, message)}\n"
-    )
+    entries.push(tell_entry(scheme, message))
   }
 
   if entries.is_empty() { "No rides need a phone call.\n" } else { entries.join("\n") }
+}
+
+fn tell_entry(scheme: Scheme, message: Message) -> Text {
+  // A driver who is rung hears the ride's hours, and whether it has moved.
+  spec told = scheme.rides[message.ride]
+  claim if told.moved_from is some(earlier) {
+    result.ends_with(
+      "  When: {span_text(told.request.hours)}\n  Moved from: {span_text(earlier)}\n"
+    )
+  } else {
+    result.ends_with("  When: {span_text(told.request.hours)}\n")
+  }
+
+  """
+    Tell {contact(scheme, message.driver)}, whose outbox can't be written:
+      {letters.opening(scheme, message)}
+
+    """
 }
 
 fn call_entry(scheme: Scheme, call: Call, now: Moment, mileage: Map<Name, Int>) -> Text {

@@ -31,6 +31,7 @@ pub data Ride {
   passes: Map<Name, Pass> = Map(),
   estimate: Miles? = none,
   real_miles: Miles? = none,
+  moved_from: Span? = none,  // its hours before the latest move
 }
 
 pub Ride is Json

@@ -159,7 +159,10 @@ pub type Scheme {
   // So is whoever had a ride or its offer when its hours changed.
   claim every method { tells_of_moves(old self, self) }
 
-  // They're owed one until it has been sent, though later news may take its place.
+  // A ride remembers the hours that it last had, for its letters to give.
+  claim every method { remembers_moves((old self).rides, @rides) }
+
+  // A message is owed until it has been sent, though later news may take its place.
   claim every method except [mark_sent] { keeps_owing((old self).post, @post) }
 
   // An estimate only changes when a coordinator enters one.
@@ -273,6 +276,17 @@ spec fn tells_of_moves(was: Scheme, now: Scheme) -> Bool {
   every index, ride in was.rides {
     if ride.holder() is some(name) and now.rides.get(index)?.request.hours != ride.request.hours {
       now.post.owes(name, index)
+    }
+  }
+}
+
+spec fn remembers_moves(was: [Ride], now: [Ride]) -> Bool {
+  every index, ride in now {
+    if was.get(index) is some(earlier) {
+      has_moved = ride.request.hours != earlier.request.hours
+      ride.moved_from == if has_moved { earlier.request.hours } else { earlier.moved_from }
+    } else {
+      ride.moved_from is none
     }
   }
 }
