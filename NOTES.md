@@ -25,6 +25,8 @@
     each driver the same in all.
 12. A move changes nothing that was entered for a ride but its hours.
 13. Whoever had a ride or its offer is written to when it moves.
+14. A driver is never given a moved ride's hours, by letter or by the call list's "Tell" entry, without
+    being told that it has moved.
 
 ## Other rules
 - A driver is suitable if their free hours cover the whole ride, they have the room, they have no
@@ -78,8 +80,12 @@
   refused, leaving the ride itself aside, and then if its driver has another ride in those hours.
 - A move to the hours that a ride has already changes nothing and sends nothing. It's still refused if
   the ride is cancelled or over, or if a request would be.
-- A letter gives the ride's hours as they are when it's written, so a withdrawal after a move gives the
-  new ones. An acceptance or a refusal that's entered after a move is taken to be for the new hours.
+- A letter gives the ride's hours as they are when it's written. Once the ride has moved, every letter
+  about it, to any driver, has a `Moved from:` line straight after `When:`, with the hours before the
+  latest move. A refused move, or one to the same hours, doesn't count.
+- Each "Tell" entry on the call list ends with its letter's `When:` line and any `Moved from:` line. An
+  offer that can't be written has no such entry, since its ride is listed.
+- An acceptance or a refusal that's entered after a move is taken to be for the new hours.
 - Busy hours are remembered, whether or not they were free. Those that touch or overlap join into one
   stretch. A refused `busy` records nothing.
 - `free` leaves busy hours busy and frees the rest. It prints each whole stretch that overlaps the hours

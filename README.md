@@ -48,7 +48,8 @@ If a ride's miles are already in a day's figure, take them out when you give the
 first:** they keep the ride even if they aren't free then, and get a new booking letter. Their offers of
 other rides in those hours are withdrawn, but if they're booked for another ride then, the move is refused
 until they decline one of the two. A ride with no driver is offered afresh. Either way, earlier refusals
-and unanswered offers are forgotten.
+and unanswered offers are forgotten. From then on, each letter about the ride has a `Moved from:` line,
+with its hours before the latest move.
 
 Enter a driver's own appointment with `rides busy`. It stands until `rides free` is given `--clear-busy`.
 A ride that's over keeps its driver on the record, and `rides cancel` refuses it without `--not-driven`.
@@ -63,8 +64,9 @@ ran out under the wrong clock stay run out: those drivers aren't asked again, an
 while that clock says that a ride is over, its driver can give up the room or the hours for it. They
 stay on the day sheet until they decline, and the ride isn't on the call list.
 
-A scheme that was saved before there were busy hours, or miles on rides, opens with none. Older versions
-of the program may refuse it once this one has saved it, so update every coordinator's copy together.
+A scheme that was saved before there were busy hours, or miles on rides, opens with none. One from before
+the `Moved from:` line opens with its rides counted as never moved. Once this version has saved a scheme,
+older ones may refuse it or drop what they don't know, so update every coordinator's copy together.
 
 | Exit code | Meaning |
 |-|-|
@@ -101,6 +103,9 @@ the lists. Those are only tested. Nor do they rule out a panic.
   entered as another ride, or its driver is booked for another ride then. Nothing else refuses one.
   Recognizing the same journey is only tested.
 - A move that's refused, or is to the same hours, changes nothing, apart from the usual catching up.
+- A ride remembers its hours before its latest move. Every letter, and every "Tell" entry for the call
+  list, gives the ride's hours, followed by those earlier ones if it has moved. That the printed call
+  list has those entries is only tested.
 
 **The call list**
 - A ride needs a call if it isn't cancelled and has no driver or offer. So does one whose offer is
@@ -144,8 +149,8 @@ the lists. Those are only tested. Nor do they rule out a panic.
 - Whoever gains or loses an offer or a ride, or has it when it moves, is owed a message until one has been
   written. That a driver who is asked again after a move gets just the new offer is only tested.
 - Each unsent message has its own number, names a real ride and driver, and is right about whether that
-  driver has the ride, its offer or neither. A letter's words, including its hours and why a ride was
-  lost, are only tested.
+  driver has the ride, its offer or neither. A letter's other words, including why a ride was lost, are
+  only tested.
 - A command that's done has tried to write every message that's owed. That a delay ends in exit code 4
   is only tested.
 - A booking only goes to the outbox of the ride's own driver. No other letter gives away a passenger's
@@ -155,8 +160,8 @@ the lists. Those are only tested. Nor do they rule out a panic.
 - The folder's files can only be reached while its lock is held. A command takes the lock once, for
   itself alone, and before it reads the clock.
 - Every command catches up before its own work, and again before that work is saved.
-- What's saved has the drivers, requests, miles, bookings and cancellations that the command left. That it
-  also has the refusals, the open offers and the messages owed is only tested.
+- What's saved has the drivers, requests, moves, miles, bookings and cancellations that the command left.
+  That it also has the refusals, the open offers and the messages owed is only tested.
 - Any change is saved before a message is written, and before the command is reported as done. What a save
   puts on the disk, and whether it survives a crash, is only tested.
 

@@ -32,6 +32,13 @@ pub fn opening(scheme: Scheme, message: Message) -> Text {
   }
 }
 
+// A ride's hours, as a driver is given them in a letter or on the phone.
+pub fn hours_lines(ride: Ride, indent: Str = "") -> Text {
+  when = "{indent}When: {span_text(ride.request.hours)}"
+  earlier = ride.moved_from else return when
+  "{when}\n{indent}Moved from: {span_text(earlier)}"
+}
+
 fn miles_line(ride: Ride, news: News) -> Text {
   if news is :offer(_) | :booked and ride.estimate is some(miles) {
     "Miles: about {miles}\n"
@@ -56,7 +63,7 @@ pub fn letter(scheme: Scheme, message: Message) -> Text {
 
     {opening(scheme, message)}
 
-    When: {span_text(request.hours)}
+    {hours_lines(ride)}
     From: {request.from}
     To: {request.to}
     Needs: {request.needs}
@@ -74,6 +81,7 @@ pub proof fn only_a_booking_names_the_passenger(a: Scheme, b: Scheme, message: M
     and ours.request.from == theirs.request.from
     and ours.request.to == theirs.request.to
     and ours.request.needs == theirs.request.needs
+    and ours.moved_from == theirs.moved_from
     and ours.estimate == theirs.estimate
   require a.drivers.has(message.driver) and b.drivers.has(message.driver)
   require a.drivers[message.driver].phone == b.drivers[message.driver].phone

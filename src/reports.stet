@@ -124,6 +124,7 @@ fn tell_entry(scheme: Scheme, message: Message) -> Text {
   """
     Tell {contact(scheme, message.driver)}, whose outbox can't be written:
       {letters.opening(scheme, message)}
+    {letters.hours_lines(scheme.rides[message.ride], indent: "  ")}
 
     """
 }

@@ -1196,6 +1196,7 @@ pub fn Scheme.move_ride(edit self, index: Size, hours: Span, now: Moment) {
   }
 
   @rides[index].request = request
+  @rides[index].moved_from = ride.request.hours
   @rides[index].passes = Map()
 }
 
