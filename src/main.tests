@@ -987,6 +987,45 @@ test "a ride is on the statement for its UK pickup date, once it's over" with sc
   })
 }
 
+// Ride 1 is over, and the rest are in February 2040. Bob has ride 2 for Mrs Yılmaz and ride 3 for
+// कमल, ride 4 is cancelled, ride 5 has no driver, and ann has ride 6, on the 15th.
+const not_over_yet_bytes: [u8] = embed "samples/not-over-yet.json"
+
+test "a statement ends with its period's rides that aren't over yet" with scenarios {
+  with_scheme(() => {
+    write_file("village/scheme.json", not_over_yet_bytes)
+    expect output_of("statement 2026-02-01 2040-02-14") == """
+      Mileage from 2026-02-01 to 2040-02-14, at 45p a mile
+      ann: 22 miles, £9.90
+        Ride 1 on 2026-02-10, Paul to Hayle: 22 miles
+      Total: 22 miles, £9.90
+      NOT OVER YET: ride 5 on 2040-02-13, Zennor to Truro
+      NOT OVER YET: ride 2 on 2040-02-14, Paul to Truro
+      NOT OVER YET: ride 3 on 2040-02-14, Paul to Hayle
+
+      """
+  })
+}
+
+test "a ride on a statement's last evening is not over yet until its hours end" with scenarios {
+  with_scheme(() => {
+    enter_drivers()
+    _ = output_of(request("Jago", "2027-01-31 22:00-01:00+1"))
+    _ = output_of("assign 1 ann")
+    if each(false, true) { run_with_wrong_clock("drove 1 22") }
+    for now in ["2027-01-31T17:00:00Z", "2027-02-01T00:59:00Z"] {
+      move_clock_to(now)
+      expect output_of(january_statement).lines()[1..]
+        == ["Total: 0 miles, £0.00", "NOT OVER YET: ride 1 on 2027-01-31, Zennor to Truro"]
+      expect not output_of("statement 2027-02-01 2027-02-28").contains("Zennor")
+    }
+
+    move_clock_to("2027-02-01T01:00:00Z")
+    printed = output_of(january_statement)
+    expect printed.contains("  Ride 1 on 2027-01-31") and not printed.contains("NOT OVER YET")
+  })
+}
+
 test "a ride with nobody left to ask is on the call list until a driver is free" with scenarios {
   with_open_offer(() => {
     expect output_of("calls") == "No rides need a phone call.\n"
