@@ -402,7 +402,16 @@ fn Model.statement(self, first: Int, last: Int) -> List<Text> {
     total += miles
   }
 
-  lines + ["Total: {amount_text(total)}"]
+  lines.push("Total: {amount_text(total)}")
+  for hour in 24 * first..24 * (last + 1) {
+    for i, trip in @trips {
+      if trip.slot.first() == hour and not trip.is_cancelled and @now < trip.slot.after() {
+        lines.push("NOT OVER YET: ride {i + 1} on 2027-01-0{6 + hour / 24}, Zennor to Truro")
+      }
+    }
+  }
+
+  lines
 }
 
 // Leaves out the messages to pass on by phone, which come last.
@@ -509,6 +518,14 @@ fn expect_agreement(beginning: Beginning, steps: [Step]) {
     for (first, last) in [(1, 1), (2, 2), (1, 2)] {
       period = Period { first: date_of(at(24 * first)), last: date_of(at(24 * last)) }
       statement = mileage_statement(scheme, period, 45, at(model.now))
+
+      // No driver's ride is left off, or is on it twice.
+      for i, trip in model.trips {
+        if trip.driver is not none and first <= trip.slot.first() / 24 <= last {
+          expect statement.lower_ascii().count("ride {i + 1} on ") == 1
+        }
+      }
+
       expect statement.lines()[1..].join("\n") == model.statement(first, last).join("\n")
     }
 
