@@ -27,6 +27,8 @@
 13. Whoever had a ride or its offer is written to when it moves.
 14. A driver is never given a moved ride's hours, by letter or by the call list's "Tell" entry, without
     being told that it has moved.
+15. Every ride in a statement's period that has a driver appears on it exactly once, either under its
+    driver or as not over yet.
 
 ## Other rules
 - A driver is suitable if their free hours cover the whole ride, they have the room, they have no
@@ -53,6 +55,9 @@
 - A statement pays 45p a mile, or `--pence` from 0 to 1000, exactly. A ride with no real figure says
   `MILES NEEDED`, even with an estimate. What `miles` entered doesn't appear. Numbers have no thousands
   separators.
+- After its total, a statement has a `NOT OVER YET` line for each ride with a pickup in its period that
+  isn't cancelled and whose hours haven't ended, with or without a driver. They go by pickup and then
+  number, and make no difference to the figures or the exit code.
 - One ride may start as another ends. No travel time is added between them.
 - A wheelchair passenger takes no seat. A companion needs `--seats 1` as well.
 - `--seats 0` is taken without a wheelchair, as for an errand, and any driver can be asked.

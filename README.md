@@ -41,6 +41,9 @@ A ride's miles count toward the recent mileage of whoever has it or its offer. `
 driving that isn't on a ride, and adds to them. **Don't enter a journey both ways,** or it counts twice.
 If a ride's miles are already in a day's figure, take them out when you give the ride its own.
 
+If a statement ends with `NOT OVER YET` lines, **print it again once those rides are over.** It doesn't
+pay them yet, and the next period's never will.
+
 `rides expire` only catches up. `rides --help` has the rest: `busy`, `cancel`, `change-driver`,
 `driver` and `drivers`. NOTES.md has the finer rules.
 

@@ -9,7 +9,7 @@ import ./post { Message }
 import ./rides { Ride }
 import ./scheme { Scheme }
 import ./spans { Span }
-import ./statement { PenceAMile, Period, payments }
+import ./statement { PenceAMile, Period, not_over_yet, payments }
 import ./uk_time { clock_range_text, date_of, date_text, moment_text, span_text, whole_day }
 
 pub fn driver_list(scheme: Scheme, now: Moment) -> Text {
@@ -177,12 +177,20 @@ pub fn mileage_statement(scheme: Scheme, period: Period, rate: PenceAMile, now: 
     page += "{payment.driver}: {miles_text(payment.miles)}, £{payment.pay}\n"
     for index in payment.rides {
       ride = scheme.rides[index]
-      journey = "{ride.request.from} to {ride.request.to}"
       figure = ride.real_miles.map(miles => miles_text(miles)) else "MILES NEEDED"
-      page += "  Ride {index + 1} on {ride.pickup_date()}, {journey}: {figure}\n"
+      page += "  Ride {index + 1} on {journey_text(ride)}: {figure}\n"
     }
   }
 
   total_miles = owed.sum(payment => payment.miles)
-  page + "Total: {miles_text(total_miles)}, £{owed.sum(payment => payment.pay)}\n"
+  page += "Total: {miles_text(total_miles)}, £{owed.sum(payment => payment.pay)}\n"
+  for index in not_over_yet(scheme, period, now) {
+    page += "NOT OVER YET: ride {index + 1} on {journey_text(scheme.rides[index])}\n"
+  }
+
+  page
+}
+
+fn journey_text(ride: Ride) -> Text {
+  "{ride.pickup_date()}, {ride.request.from} to {ride.request.to}"
 }

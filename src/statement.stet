@@ -42,6 +42,15 @@ fn is_on_statement(ride: Ride, period: Period, now: Moment) -> Bool {
   ride.is_over(now) and period.first <= ride.pickup_date() <= period.last
 }
 
+// Returns the indexes of the period's rides that may yet need paying, by pickup and then number.
+pub fn not_over_yet(scheme: Scheme, period: Period, now: Moment) -> List<Size> {
+  scheme.in_time_order(ride => {
+    ride.status is not :cancelled
+      and now < ride.request.hours.end
+      and period.first <= ride.pickup_date() <= period.last
+  })
+}
+
 // Returns a payment for each driver who drove in the period, in name order.
 pub fn payments(scheme: Scheme, period: Period, rate: PenceAMile, now: Moment) -> List<Payment> {
   // Each driver is paid for the real miles of their own rides, once, and for nothing else.

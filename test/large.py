@@ -53,8 +53,9 @@ run("cancel 1 --not-driven")
 run("estimate 30002 65535")
 run("drove 2 65535")
 statement = run("statement 0000-01-01 9999-12-31 --pence 1000").splitlines()
-assert len(statement) == 2 + 200 + 29_999
-assert statement[-1] == f"Total: {29_999 * 65535} miles, £{29_999 * 655350}.00"
+assert len(statement) == 2 + 200 + 29_999 + 999
+assert statement[-1000] == f"Total: {29_999 * 65535} miles, £{29_999 * 655350}.00"
+assert all(line.startswith("NOT OVER YET: ride ") for line in statement[-999:])
 run(f"request {date(9)} 10:00-11:00 --passenger Jago --phone 07 --from Paul --to Truro --miles 40")
 run(f"busy driver-2 {date(1)} 09:00-17:00 --days 366 --weeks 53")
 assert run(f"free driver-2 {date(1)} 09:00-17:00 --days 366 --weeks 53").count("Still busy") == 730
