@@ -142,9 +142,11 @@ the lists. Those are only tested. Nor do they rule out a panic.
 **Miles and statements**
 - A ride's estimate and real miles are the last that were entered. Entering either changes nothing else.
 - Real miles are only taken for a ride that's over, and they go if it loses its driver.
-- A statement lists just the rides that are over and have a pickup date in its period, each under its own
-  driver. It pays each driver exactly their real miles on those rides, at its rate. The order of its
+- A statement pays for just the rides that are over and have a pickup date in its period, each under its
+  own driver. It pays each driver exactly their real miles on those rides, at its rate. The order of its
   lines and its total are only tested.
+- The rides that it lists as not over yet are just those in its period that aren't cancelled and haven't
+  ended. So each ride in its period that has a driver is listed exactly once, there or under its driver.
 - Splitting its dates between two statements, at the same moment and rate, pays each driver the same in
   all.
 

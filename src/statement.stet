@@ -18,10 +18,18 @@ pub type Pounds = Decimal(2)
 // `rides` has the rides' indexes.
 pub data Payment { driver: Name, rides: List<Size>, miles: Int, pay: Pounds }
 
+spec fn is_in(ride: Ride, period: Period) -> Bool {
+  period.first.day_number() <= ride.pickup_date().day_number() <= period.last.day_number()
+}
+
 spec fn was_driven_by(ride: Ride, name: Name, period: Period, now: Moment) -> Bool {
-  ride.driver() == name
-    and ride.request.hours.end <= now
-    and period.first.day_number() <= ride.pickup_date().day_number() <= period.last.day_number()
+  ride.driver() == name and ride.request.hours.end <= now and is_in(ride, period)
+}
+
+spec fn has_no_repeats(indexes: [Size]) -> Bool {
+  every later in 0..indexes.size {
+    every earlier in 0..later { indexes[earlier] != indexes[later] }
+  }
 }
 
 spec fn miles_driven_by(rides: [Ride], name: Name, period: Period, now: Moment) -> Int {
@@ -44,6 +52,12 @@ fn is_on_statement(ride: Ride, period: Period, now: Moment) -> Bool {
 
 // Returns the indexes of the period's rides that may yet need paying, by pickup and then number.
 pub fn not_over_yet(scheme: Scheme, period: Period, now: Moment) -> List<Size> {
+  claim has_no_repeats(result) and every index in result { index < scheme.rides.size }
+  claim every index, ride in scheme.rides {
+    result.has(index)
+      == (is_in(ride, period) and ride.status is not :cancelled and now < ride.request.hours.end)
+  }
+
   scheme.in_time_order(ride => {
     ride.status is not :cancelled
       and now < ride.request.hours.end
@@ -76,7 +90,14 @@ pub fn payments(scheme: Scheme, period: Period, rate: PenceAMile, now: Moment) -
     }
   }
 
+  // No driver or ride is listed twice.
+  claim every payment in result { has_no_repeats(payment.rides) }
+  claim every later in 0..result.size {
+    every earlier in 0..later { result[earlier].driver != result[later].driver }
+  }
+
   driven = scheme.in_time_order(ride => is_on_statement(ride, period, now))
+  prove has_no_repeats(driven)
   names = scheme.drivers.keys().sorted()
   var owed = List<Payment>()
   for done, driver in names {
@@ -102,11 +123,20 @@ pub fn payments(scheme: Scheme, period: Period, rate: PenceAMile, now: Moment) -
       }
     }
 
+    invariant every payment in owed {
+      names[..done].has(payment.driver) and has_no_repeats(payment.rides)
+    }
+
+    invariant every later in 0..owed.size {
+      every earlier in 0..later { owed[earlier].driver != owed[later].driver }
+    }
+
     prove not names[..done].has(driver)
     rides = driven.filter(index => scheme.rides[index].driver() == driver)
     miles = rides.sum(index => Int(scheme.rides[index].real_miles else 0))
     proof listed_miles(scheme.rides, driven, driver, period, now)
     prove miles == miles_driven_by(scheme.rides, driver, period, now)
+    prove has_no_repeats(rides)
     if rides.is_empty() { continue }
     owed.push(Payment { driver, rides, miles, pay: Pounds.units(miles * rate) })
   }
@@ -120,6 +150,22 @@ pub fn payments(scheme: Scheme, period: Period, rate: PenceAMile, now: Moment) -
   }
 
   owed
+}
+
+// A ride never falls between two statements: its own has it under its driver, or as not over yet.
+pub proof fn each_ride_is_in_one_place(
+  scheme: Scheme,
+  period: Period,
+  rate: PenceAMile,
+  now: Moment,
+  index: Size,
+) {
+  require scheme.rides.get(index) is some(ride)
+    and ride.driver() is not none
+    and is_in(ride, period)
+
+  claim (any payment in payments(scheme, period, rate, now) { payment.rides.has(index) })
+    != not_over_yet(scheme, period, now).has(index)
 }
 
 // Nobody gains or loses by where one statement ends and the next begins.
