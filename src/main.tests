@@ -126,6 +126,33 @@ test "busy hours stand until they're cleared, and are listed until they end" wit
   })
 }
 
+test "busy or free hours that have all ended are refused, and nothing is recorded" with scenarios {
+  command = each(
+    "busy ann 2026-01-21 09:00-17:00",
+    "free ann 2026-01-21 09:00-17:00 --weeks 4",
+    "free ann 2026-01-21 09:00-17:00 --clear-busy",
+    // The last repeat of each of these has just ended.
+    "busy ann 2026-12-29 07:00-08:00 --days 2 --weeks 2",
+    "free ann 2027-01-03 22:00-08:00+1 --days 3",
+  )
+
+  with_scheme(() => {
+    write_file("village/scheme.json", not_over_yet_bytes)
+    expect_no_change(() => expect_refusal(command, "that time has already passed"))
+  })
+}
+
+test "busy or free hours are taken if their last repeat hasn't ended" with scenarios {
+  (command, option, label) =
+    each(("busy", "", "Busy"), ("free", "", "Free"), ("free", "--clear-busy", "Free"))
+  with_scheme(() => {
+    _ = output_of("add-driver ann --phone 01 --seats 3")
+    expect output_of("{command} ann 2026-12-29 07:00-08:01 --days 2 --weeks 2 {option}")
+      == "ann is {command} Tue 2026-12-29 07:00-08:01, and on 3 more days.\n"
+    expect output_of("driver ann") == "ann, 01, 3 seats\n{label} Wed 2027-01-06 07:00-08:01\n"
+  })
+}
+
 test "a driver's mileage and vehicle can be corrected" with scenarios {
   with_scheme(() => {
     _ = output_of("add-driver ann --phone 01 --seats 3")
