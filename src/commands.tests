@@ -43,13 +43,19 @@ fn stretches(diary: [Mark], mark: Mark, label: Str, is_wanted: fn(Int, Int) -> B
   lines
 }
 
-test "free and busy hours agree with a diary, in whatever order they're entered" (
-  entries: List<Entry>,
-) {
+// The clock is at the start of that quarter.
+fn expect_diary(entries: [Entry], now: Int) {
   var scheme = Scheme.new(4h), diary = List.filled(28, Mark.blank)
   scheme.add_driver("ann", "01", car)
   for entry in entries {
     quarters = entry.quarters()
+    if quarters.all(quarter => quarter < now) {
+      before = copy scheme
+      expect run(entry.command(), edit scheme, at(6 * now)) fails Refusal.in_the_past
+      expect scheme == before
+      continue
+    }
+
     for quarter in quarters {
       stays_busy = entry.entering is :free and diary[quarter] is :busy
       diary[quarter] = if entry.entering is :busy or stays_busy { :busy } else { :free }
@@ -59,10 +65,25 @@ test "free and busy hours agree with a diary, in whatever order they're entered"
       entry.entering is :free and quarters.any(quarter => first <= quarter < after)
     })
 
-    expect run(entry.command(), edit scheme, at(0)).lines()[1..].join("\n") == still_busy.join("\n")
+    printed = run(entry.command(), edit scheme, at(6 * now))
+    expect printed.lines()[1..].join("\n") == still_busy.join("\n")
 
-    page = stretches(diary, :free, "Free", (_, _) => true)
-      + stretches(diary, :busy, "Busy", (_, _) => true)
-    expect run(:driver("ann"), edit scheme, at(0)).lines()[1..].join("\n") == page.join("\n")
+    page = stretches(diary, :free, "Free", (_, after) => now < after)
+      + stretches(diary, :busy, "Busy", (_, after) => now < after)
+    expect run(:driver("ann"), edit scheme, at(6 * now)).lines()[1..].join("\n") == page.join("\n")
   }
+}
+
+test "free and busy hours agree with a diary, in whatever order they're entered" (
+  entries: List<Entry>,
+) {
+  expect_diary(entries, now: 0)
+}
+
+test "they still agree when some have ended, and only those wholly past are refused" (
+  entries: List<Entry>,
+  day: Few,
+  quarter: Quarter,
+) {
+  expect_diary(entries, now: 4 * (day + 1) + quarter)
 }

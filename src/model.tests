@@ -282,10 +282,14 @@ fn Model.apply(edit self, step: Step) -> Bool {
       @volunteers[who].vehicle = vehicle
     }
     // Everyone begins free at all hours, so only the busy ones can change.
-    :free(who, slot, clear_busy) => if clear_busy {
-      @volunteers[who].busy.retain(hour => not slot.hours().has(hour))
+    :free(who, slot, clear_busy) => {
+      if slot.after() <= now { return false }
+      if clear_busy {
+        @volunteers[who].busy.retain(hour => not slot.hours().has(hour))
+      }
     }
     :busy(who, slot) => {
+      if slot.after() <= now { return false }
       if @bookings(who).any(trip => trip.slot.hours().has_any(slot.hours())) { return false }
       @volunteers[who].busy.add_all(slot.hours())
     }

@@ -451,11 +451,13 @@ pub fn Scheme.mark_free(edit self, name: Name, spans: [Span], clear_busy: Bool =
 
 pub fn Scheme.mark_busy(edit self, name: Name, spans: [Span], now: Moment) {
   claim succeeds
-    == (@drivers.has(name) and not any ride in old @rides {
-      ride.driver() == name
-        and now < ride.request.hours.end
-        and spans.any(span => ride.request.hours.overlaps(span))
-    })
+    == (@drivers.has(name)
+      and (any span in spans { now < span.end })
+      and not any ride in old @rides {
+        ride.driver() == name
+          and now < ride.request.hours.end
+          and spans.any(span => ride.request.hours.overlaps(span))
+      })
 
   claim if succeeds {
     every moment: Moment {
