@@ -135,9 +135,11 @@ the lists. Those are only tested. Nor do they rule out a panic.
 - Recent mileage is what `miles` entered for the 28 days that end today, plus each ride in those days or
   later that the driver has, or holds the offer of. A ride counts once, and for nobody else: its real
   miles, or else its estimate.
-- `busy` makes just the hours given busy and not free, or changes nothing if it's refused. `free` frees
-  just the hours given that aren't busy, or all of them with `--clear-busy`. Nothing else removes busy
-  hours.
+- `busy` makes just the hours given busy and not free. `free` frees just the hours given that aren't
+  busy, or all of them with `--clear-busy`. Nothing else removes busy hours.
+- Both are refused, and change nothing, if the driver is unknown or all the hours given have ended. Only a
+  coming booking in those hours also refuses `busy`, and nothing else refuses `free`. Working out the
+  repeats is only tested.
 
 **Miles and statements**
 - A ride's estimate and real miles are the last that were entered. Entering either changes nothing else.
@@ -185,7 +187,8 @@ room, or against each other.
 - Ties, extended deadlines, what each driver is told, statements and the rides on the printed call list
   agree with a plain model, as rides move, miles grow old, outboxes break and the clock is put forward
   and back.
-- The Free, Busy and Still busy lines agree with a plain diary, in whatever order hours are entered.
+- The Free, Busy and Still busy lines agree with a plain diary, in whatever order hours are entered, and
+  whichever of them have ended.
 - A journey that's entered twice is recognized, whatever its capitals, spaces and punctuation.
 - Symbolic links in the folder aren't followed.
 - No number in a saved scheme makes a command panic, at the edges that were tried.

@@ -184,7 +184,7 @@ pub fn run(command: Command, edit scheme: Scheme, now: Moment) -> Text {
     }
     :free(name, date, hours, repeat, freeing) => {
       spans = repeat.spans(date, hours)
-      scheme.mark_free(name, spans, freeing.clear_busy)
+      scheme.mark_free(name, spans, now, freeing.clear_busy)
       "{name} is free {repeats_text(spans)}.\n{reports.still_busy(scheme.driver(name), spans)}"
     }
     :busy(name, date, hours, repeat) => {

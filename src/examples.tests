@@ -33,7 +33,7 @@ pub fn scheme_of(drivers: [(Name, Room, u16)]) -> Scheme {
   for (name, vehicle, miles) in drivers {
     scheme.add_driver(name, "01", vehicle)
     scheme.set_miles(name, date_of(at(0)), miles, date_of(at(0)))
-    scheme.mark_free(name, [between(0, 100)])
+    scheme.mark_free(name, [between(0, 100)], at(0))
   }
 
   scheme

@@ -453,7 +453,7 @@ fn take_step(edit scheme: Scheme, step: Step, now: Moment) {
       scheme.change_driver(who.name, "01", room, now)
     }
     :free(who, slot, clear_busy) =>
-      scheme.mark_free(who.name, [between(slot.first(), slot.after())], clear_busy)
+      scheme.mark_free(who.name, [between(slot.first(), slot.after())], now, clear_busy)
     :busy(who, slot) => scheme.mark_busy(who.name, [between(slot.first(), slot.after())], now)
   }
 }

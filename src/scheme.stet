@@ -422,8 +422,19 @@ pub fn Scheme.set_miles(edit self, name: Name, date: Date, miles: Miles, today: 
   @replace_driver(name, driver)
 }
 
-pub fn Scheme.mark_free(edit self, name: Name, spans: [Span], clear_busy: Bool = false) {
-  claim succeeds == @drivers.has(name)
+// Hours that are wholly past can't affect an offer, so their date is likely to be a slip.
+fn refuse_if_ended(spans: [Span], now: Moment) {
+  if spans.all(span => span.end <= now) { fail Refusal.in_the_past }
+}
+
+pub fn Scheme.mark_free(
+  edit self,
+  name: Name,
+  spans: [Span],
+  now: Moment,
+  clear_busy: Bool = false,
+) {
+  claim succeeds == (@drivers.has(name) and any span in spans { now < span.end })
   claim if succeeds {
     every moment: Moment {
       was = (old @drivers)[name]
@@ -436,11 +447,14 @@ pub fn Scheme.mark_free(edit self, name: Name, spans: [Span], clear_busy: Bool =
           and driver.free.has(moment) == was.free.has(moment)
       }
     }
+  } else {
+    identical(self, old self)
   }
 
   claim keeps_other_entries(old @drivers, @drivers, name)
 
   var driver = copy @driver(name)
+  refuse_if_ended(spans, now)
   if clear_busy { driver.busy.remove_all(spans) }
   var freed = Hours.none_yet()
   freed.add_all(spans)
@@ -482,6 +496,7 @@ pub fn Scheme.mark_busy(edit self, name: Name, spans: [Span], now: Moment) {
   }
 
   var driver = copy @driver(name)
+  refuse_if_ended(spans, now)
   for span in spans {
     @refuse_if_booked(name, now, ride => ride.request.hours.overlaps(span))
   }

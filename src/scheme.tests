@@ -64,7 +64,7 @@ test "an offer that no longer suits is withdrawn, and can be made again" {
   expect scheme.rides[0].status == :waiting
 
   scheme.change_driver("ann", "01", van, at(2))
-  scheme.mark_free("ann", [between(51, 52)], clear_busy: true)
+  scheme.mark_free("ann", [between(51, 52)], at(2), clear_busy: true)
   catch_up_and_send(edit scheme, at(2))
   expect scheme.rides[0].status == :offered("ann", at(6))
 }
