@@ -218,6 +218,21 @@ test "a stray space or full stop doesn't get a journey a second driver" with sce
   })
 }
 
+fn journey_of(passenger: Str, hours: Str) -> Text {
+  "request 2040-02-14 {hours} --passenger '{passenger}' --phone 09 --from Paul --to Truro"
+}
+
+test "a name with a dotless i is the same in capitals, when entered or moved" with scenarios {
+  passenger = each("MRS YILMAZ", "MRS YİLMAZ", "Mrs Yilmaz")
+  with_scheme(() => {
+    write_file("village/scheme.json", not_over_yet_bytes)
+    already_entered = "that journey is already entered, as ride 2"
+    expect_refusal(journey_of(passenger, "10:00-11:00"), already_entered)
+    _ = output_of(journey_of(passenger, "11:00-12:00"))
+    expect_refusal("move 7 2040-02-14 10:00-11:00", already_entered)
+  })
+}
+
 fn enter_drivers() {
   _ = output_of("add-driver ann --phone 01 --seats 3")
   _ = output_of("add-driver bob --phone 02 --seats 3")
