@@ -43,3 +43,42 @@ test "a passenger or a place is the same just when its words are" (ours: Typing,
   expect by_place.is_same_journey(journey("Kitto", theirs.line(), hours)) == is_same
   expect not by_place.is_same_journey(journey("Kitto", theirs.line(), between(2, 3)))
 }
+
+// Returns whether they're taken for one passenger, which has to be just when they're one place.
+fn are_same(ours: Line, theirs: Line) -> Bool {
+  hours = between(1, 2)
+  by_name = Ride { request: journey(ours, "Paul", hours) }
+  by_place = Ride { request: journey("Kitto", ours, hours) }
+  is_same = by_name.is_same_journey(journey(theirs, "Paul", hours))
+  expect by_place.is_same_journey(journey("Kitto", theirs, hours)) == is_same
+  is_same
+}
+
+// Returns all the characters in those of Unicode's general categories.
+fn characters_of(categories: [Str]) -> List<Char> {
+  var characters = List<Char>()
+  for category in categories {
+    ranges = unicode.category_ranges(category) else panic("it's a category")
+    for range in ranges.chunks(2) {
+      for code in range[0]..=range[1] {
+        characters.push(Char.of(u32(code)) else panic("it isn't a surrogate"))
+      }
+    }
+  }
+
+  characters
+}
+
+test "capitals make no difference to any letter that has them" {
+  for letter in characters_of(["LC"]) {
+    name = "Y{letter}lmaz"
+    expect are_same(name, unicode.upper(name)) and are_same(name, unicode.lower(name))
+  }
+}
+
+test "every way to type an i is one letter, with any accent or none" {
+  ways = ["i", "ı", "I", "İ", "I\u{307}", "i\u{307}"]
+  (ours, theirs) = (each(ways), each(ways))
+  accent = each("", "\u{301}", "\u{302}", "\u{323}", "\u{328}")
+  expect are_same("Y{ours}{accent}lmaz", "Y{theirs}{accent}lmaz")
+}
