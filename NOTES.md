@@ -102,8 +102,8 @@
   booking would no longer suit.
 - A request is refused if its hours have passed, or if the same passenger already has an overlapping
   ride from the same place, even with another phone number. Capitals, spaces and punctuation make no
-  difference to a name or a place. To change a ride's passenger, phone, places or needs, cancel it and
-  enter it again.
+  difference to a name or a place, and ı, i, I and İ are one letter. To change a ride's passenger, phone,
+  places or needs, cancel it and enter it again.
 - Hours that pass midnight are written as 22:00-01:00+1. They can't start or end in the hour that
   the clocks skip or repeat. `--days` and `--weeks` each go up to a year.
 - Only the booked driver is told the passenger's name and phone number.

@@ -87,7 +87,15 @@ pub fn Ride.is_same_journey(self, request: Request) -> Bool {
 
 // Leaves out what can't be heard on the phone: capitals, spaces and punctuation.
 fn as_spoken(typed: Str) -> List<Char> {
-  unicode.name_key(typed)
+  unicode.nfc(with_one_i(unicode.name_key(typed)))
     .char_list()
     .filter(char => unicode.is_letter(char) or unicode.is_digit(char))
+}
+
+// I is the capital of i in English and of ı in Turkish, where i's is İ. So all four are one letter.
+// The result is in NFD, where the lower case of İ is an i with a separate dot above.
+fn with_one_i(lower_case: Str) -> Text {
+  unicode.graphemes(unicode.nfd(lower_case).replace("ı", "i"))
+    .map(letter => if letter.starts_with("i") { letter.replace("\u{307}", "") } else { letter })
+    .join("")
 }
