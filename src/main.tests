@@ -233,6 +233,24 @@ test "a name with a dotless i is the same in capitals, when entered or moved" wi
   })
 }
 
+test "a name that differs by a vowel sign is another passenger's, when entered or moved"
+    with scenarios {
+  is_moved = each(false, true)
+  with_scheme(() => {
+    write_file("village/scheme.json", not_over_yet_bytes)
+    if is_moved { _ = output_of(journey_of("कमला", "14:00-15:00")) }
+    command = if is_moved {
+      "move 7 2040-02-14 12:00-13:00"
+    } else {
+      journey_of("कमला", "12:00-13:00")
+    }
+
+    expect output_of(command)
+      == "Ride 7, Tue 2040-02-14 12:00-13:00: offered to ann until Tue 2040-02-14 12:00\n"
+    expect_refusal(journey_of("कमल", "12:00-13:00"), "that journey is already entered, as ride 3")
+  })
+}
+
 fn enter_drivers() {
   _ = output_of("add-driver ann --phone 01 --seats 3")
   _ = output_of("add-driver bob --phone 02 --seats 3")
