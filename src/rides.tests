@@ -8,6 +8,8 @@ table Words | first: Str | second: Str {
   flat_2    | "Flat"     | "2"
   olena     | "Олена"    | "К"
   oksana    | "Оксана"   | "К"
+  kamala    | "कमला"     | "K"
+  kamali    | "कमली"     | "K"
 }
 
 table Mark         | typed: Str {
@@ -81,4 +83,29 @@ test "every way to type an i is one letter, with any accent or none" {
   (ours, theirs) = (each(ways), each(ways))
   accent = each("", "\u{301}", "\u{302}", "\u{323}", "\u{328}")
   expect are_same("Y{ours}{accent}lmaz", "Y{theirs}{accent}lmaz")
+}
+
+test "every vowel sign, accent and numeral is part of the spelling" {
+  for char in characters_of(["Mn", "Mc", "N"]) {
+    // Those that can't be seen, such as the selector after an emoji, spell nothing.
+    expect are_same("कमल", "कमल{char}") == unicode.is_default_ignorable(char)
+  }
+
+  expect not are_same("Siân", "Sian") and not are_same("Bożena", "Bozena")
+  expect not are_same("Ní", "Ni") and not are_same("Ọ̀ṣun", "Ọṣun")
+}
+
+test "no space or punctuation is part of the spelling, even before an accent" {
+  for char in characters_of(["P", "Zs", "Cf"]) {
+    if not char.is_unsafe_to_print() { expect are_same("Siân", "Sia{char}\u{302}n{char}") }
+  }
+}
+
+test "an accented letter is the same whether it's typed whole or in parts" {
+  for letter in characters_of(["L"]) {
+    name = "Si{letter}n"
+    if unicode.nfd(name) != name { expect are_same(name, unicode.nfd(name)) }
+  }
+
+  expect are_same("Vie\u{302}\u{323}t", "Vie\u{323}\u{302}t")
 }
