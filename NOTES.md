@@ -101,9 +101,11 @@
 - Entering busy hours or changing a vehicle withdraws the offers that no longer suit. It's refused if a
   booking would no longer suit.
 - A request is refused if its hours have passed, or if the same passenger already has an overlapping
-  ride from the same place, even with another phone number. Capitals, spaces and punctuation make no
-  difference to a name or a place, and ı, i, I and İ are one letter. To change a ride's passenger, phone,
-  places or needs, cancel it and enter it again.
+  ride from the same place, even with another phone number. To change a ride's passenger, phone, places
+  or needs, cancel it and enter it again.
+- Capitals, spaces, punctuation, symbols and invisible marks make no difference to a name or a place, and
+  ı, i, I and İ are one letter. Any other accent or vowel sign is part of the spelling, however it was
+  typed, and so is a numeral such as ½ or Ⅱ. That goes for `move` too.
 - Hours that pass midnight are written as 22:00-01:00+1. They can't start or end in the hour that
   the clocks skip or repeat. `--days` and `--weeks` each go up to a year.
 - Only the booked driver is told the passenger's name and phone number.

@@ -54,6 +54,9 @@ until they decline one of the two. A ride with no driver is offered afresh. Eith
 and unanswered offers are forgotten. From then on, each letter about the ride has a `Moved from:` line,
 with its hours before the latest move.
 
+A journey that's entered twice is refused, but **it's recognized by spelling alone.** "Jago" and "Mrs Jago"
+are two people, and so are "Siân" and "Sian". Capitals, spaces and punctuation make no difference.
+
 Enter a driver's own appointment with `rides busy`. It stands until `rides free` is given `--clear-busy`.
 A ride that's over keeps its driver on the record, and `rides cancel` refuses it without `--not-driven`.
 
@@ -189,7 +192,8 @@ room, or against each other.
   and back.
 - The Free, Busy and Still busy lines agree with a plain diary, in whatever order hours are entered, and
   whichever of them have ended.
-- A journey that's entered twice is recognized, whatever its capitals, spaces and punctuation.
+- A journey that's entered twice is recognized, whatever its capitals, spaces and punctuation, and however
+  its accents were typed. Names that differ by a vowel sign or an accent are told apart.
 - Symbolic links in the folder aren't followed.
 - No number in a saved scheme makes a command panic, at the edges that were tried.
 - A scheme that the first version saved is still read. Stet can't compare saved types whose claims have

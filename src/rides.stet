@@ -86,10 +86,22 @@ pub fn Ride.is_same_journey(self, request: Request) -> Bool {
 }
 
 // Leaves out what can't be heard on the phone: capitals, spaces and punctuation.
-fn as_spoken(typed: Str) -> List<Char> {
-  unicode.nfc(with_one_i(unicode.name_key(typed)))
-    .char_list()
-    .filter(char => unicode.is_letter(char) or unicode.is_digit(char))
+fn as_spoken(typed: Str) -> Text {
+  var spelling = ""
+  for char in unicode.name_key(typed).chars {
+    if is_part_of_spelling(char) { spelling.push_char(char) }
+  }
+
+  with_one_i(spelling)
+}
+
+fn is_part_of_spelling(char: Char) -> Bool {
+  match unicode.category(char) {
+    // These are the vowel signs and accents, and a few that can't be seen.
+    :nonspacing_mark | :spacing_mark => not unicode.is_default_ignorable(char)
+    :decimal_number | :letter_number | :other_number => true
+    else => unicode.is_letter(char)
+  }
 }
 
 // I is the capital of i in English and of ı in Turkish, where i's is İ. So all four are one letter.
