@@ -1,10 +1,9 @@
 # Notes
 
 ## Open questions about the spec
-- What should `move` do if the ride's driver is booked for another ride at the new hours? The ticket says
-  that a booked ride keeps its driver, and lists no such refusal, but rule 2 forbids the overlap. For now
-  the move is refused, as `assign` would be, so that no passenger loses a driver unnoticed. Once the
-  driver has declined one of the two rides, it goes through.
+- Should the call list say that a ride has moved when it's an offer that can't be written? Such an offer
+  has no "Tell" entry, so rule 14 doesn't cover it. For now the ride's own entry gives just its new hours,
+  and the letter has the `Moved from:` line once it's written.
 
 ## Rules that must always hold
 1. A ride never has two drivers, even when a late acceptance races with the next offer.
@@ -88,8 +87,8 @@
 - A letter gives the ride's hours as they are when it's written. Once the ride has moved, every letter
   about it, to any driver, has a `Moved from:` line straight after `When:`, with the hours before the
   latest move. A refused move, or one to the same hours, doesn't count.
-- Each "Tell" entry on the call list ends with its letter's `When:` line and any `Moved from:` line. An
-  offer that can't be written has no such entry, since its ride is listed.
+- Each "Tell" entry on the call list ends with its letter's `When:` line and any `Moved from:` line, indented
+  by two spaces.
 - An acceptance or a refusal that's entered after a move is taken to be for the new hours.
 - Busy hours are remembered, whether or not they were free. Those that touch or overlap join into one
   stretch. A refused `busy` records nothing.

@@ -54,10 +54,14 @@ until they decline one of the two. A ride with no driver is offered afresh. Eith
 and unanswered offers are forgotten. From then on, each letter about the ride has a `Moved from:` line,
 with its hours before the latest move.
 
+An `accept` or `decline` that's entered after a move counts for the new hours, even if the driver was
+answering the old offer. **Check which hours they meant** before you enter it.
+
 A journey that's entered twice is refused, but **it's recognized by spelling alone.** "Jago" and "Mrs Jago"
 are two people, and so are "Siân" and "Sian". Capitals, spaces and punctuation make no difference.
 
 Enter a driver's own appointment with `rides busy`. It stands until `rides free` is given `--clear-busy`.
+Both commands refuse hours that have all ended, such as those with last year's date.
 A ride that's over keeps its driver on the record, and `rides cancel` refuses it without `--not-driven`.
 
 If coordinators have their own logins, give them a group, and make its folder with `install -d -m
