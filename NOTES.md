@@ -87,13 +87,14 @@
 - A letter gives the ride's hours as they are when it's written. Once the ride has moved, every letter
   about it, to any driver, has a `Moved from:` line straight after `When:`, with the hours before the
   latest move. A refused move, or one to the same hours, doesn't count.
-- Each "Tell" entry on the call list ends with its letter's `When:` line and any `Moved from:` line, indented
-  by two spaces.
+- Each "Tell" entry on the call list ends with its letter's `When:` line and any `Moved from:` line,
+  indented by two spaces.
 - An acceptance or a refusal that's entered after a move is taken to be for the new hours.
 - Busy hours are remembered, whether or not they were free. Those that touch or overlap join into one
   stretch. A refused `busy` records nothing.
 - `busy` and `free`, even with `--clear-busy`, are refused and record nothing if all the hours given have
-  ended, counting every repeat. If any haven't, all are taken. An unknown driver is reported first.
+  ended, counting every repeat. If any haven't, those that have are recorded too. An unknown driver is
+  reported first.
 - `free` leaves busy hours busy and frees the rest. It prints each whole stretch that overlaps the hours
   given, once, earliest first. With `--clear-busy` it frees all the hours given, with their repeats.
 - `driver` lists the busy stretches that haven't ended, earliest first, after the free hours.

@@ -200,8 +200,8 @@ room, or against each other.
   its accents were typed. Names that differ by a vowel sign or an accent are told apart.
 - Symbolic links in the folder aren't followed.
 - No number in a saved scheme makes a command panic, at the edges that were tried.
-- A scheme that the first version saved is still read. Stet can't compare saved types whose claims have
-  messages, so after a change to them `stet accept` needs `saved:same`, and this test is the only check.
+- A scheme that the first version saved is still read. If Stet can't compare the saved types after a
+  change, `stet accept` needs `saved:same`, and this test is the only check.
 - The command line, UK time, the printed lists and letters, and file modes, with and without a default
   ACL. No test uses two logins.
 - With 200 drivers and 31,000 rides every command works. Each took under a second when measured.
