@@ -68,6 +68,12 @@ fn Vehicle.fits(self, load: Load) -> Bool {
   @seats >= load.seats and @wheelchairs >= load.wheelchairs
 }
 
+// It has less than before of something that the load needs more of.
+fn Vehicle.gives_up(self, had: Vehicle, load: Load) -> Bool {
+  (@seats < had.seats and @seats < load.seats)
+    or (@wheelchairs < had.wheelchairs and @wheelchairs < load.wheelchairs)
+}
+
 data Volunteer {
   miles: Map<Int, Int>,
   vehicle: Vehicle,
@@ -278,7 +284,8 @@ fn Model.apply(edit self, step: Step) -> Bool {
       @trips[i].real_miles = miles
     }
     :set_vehicle(who, vehicle) => {
-      if not @bookings(who).all(trip => vehicle.fits(trip.load)) { return false }
+      had = @volunteers[who].vehicle
+      if @bookings(who).any(trip => vehicle.gives_up(had, trip.load)) { return false }
       @volunteers[who].vehicle = vehicle
     }
     // Everyone begins free at all hours, so only the busy ones can change.
@@ -574,4 +581,16 @@ test "they still agree when rides move again and again" (
   }
 
   expect_agreement(beginning, steps)
+}
+
+test "they agree on a driver whose room went under a wrong clock" {
+  no_room = Vehicle { seats: 0, wheelchairs: 0 }
+  expect_agreement(:over_a_day_ahead, [
+    :request(Slot { start: 0, extra: 1 }, Load { seats: 0, wheelchairs: 1 }, none),
+    :weeks_later(0),
+    :assign(0, :cat),
+    :set_vehicle(:cat, no_room),
+    :set_clock(:near_midnight),
+    :set_vehicle(:cat, no_room),
+  ])
 }
