@@ -76,7 +76,7 @@ stay on the day sheet until they decline, and the ride isn't on the call list.
 
 A scheme that was saved before there were busy hours, or miles on rides, opens with none. One from before
 the `Moved from:` line opens with its rides counted as never moved. Once this version has saved a scheme,
-older ones may refuse it or drop what they don't know, so update every coordinator's copy together.
+older ones may refuse it, so update every coordinator's copy together.
 
 | Exit code | Meaning |
 |-|-|
