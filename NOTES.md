@@ -1,9 +1,7 @@
 # Notes
 
 ## Open questions about the spec
-- Should the call list say that a ride has moved when it's an offer that can't be written? Such an offer
-  has no "Tell" entry, so rule 14 doesn't cover it. For now the ride's own entry gives just its new hours,
-  and the letter has the `Moved from:` line once it's written.
+None.
 
 ## Rules that must always hold
 1. A ride never has two drivers, even when a late acceptance races with the next offer.
@@ -89,6 +87,8 @@
   latest move. A refused move, or one to the same hours, doesn't count.
 - Each "Tell" entry on the call list ends with its letter's `When:` line and any `Moved from:` line,
   indented by two spaces.
+- When a moved ride's offer can't be written, the call list gives its new hours without saying that it
+  moved. The letter has the `Moved from:` line once it's written.
 - An acceptance or a refusal that's entered after a move is taken to be for the new hours.
 - Busy hours are remembered, whether or not they were free. Those that touch or overlap join into one
   stretch. A refused `busy` records nothing.
