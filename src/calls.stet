@@ -20,7 +20,7 @@ fn reason_to_call(scheme: Scheme, index: Size, now: Moment) -> Reason? {
     :waiting => if pickup <= now { :missed } else { :nobody_to_ask }
     :offered(name, _) if scheme.post.owes(name, index) => :offer_unsent(name)
     :offered(name, _) if pickup - now <= urgent_within => :urgent(name)
-    :offered(_, _) | :booked(_) | :once_over(_) | :cancelled => none
+    :offered(_, _) | :booked(_) | :archived(_) | :cancelled => none
   }
 }
 
@@ -33,7 +33,7 @@ spec fn needs_a_call(scheme: Scheme, index: Size, now: Moment) -> Bool {
   match ride.status {
     :waiting => true
     :offered(name, _) => scheme.post.owes(name, index) or ride.request.hours.start - now <= 24h
-    :booked(_) | :once_over(_) | :cancelled => false
+    :booked(_) | :archived(_) | :cancelled => false
   }
 }
 
@@ -51,7 +51,7 @@ spec fn has_true_reason(scheme: Scheme, call: Call, now: Moment) -> Bool {
 pub fn calls_needed(scheme: Scheme, now: Moment) -> List<Call> {
   // No ride is forgotten.
   claim every index, ride in scheme.rides {
-    ride.status is :cancelled | :offered(_, _) | :booked(_) | :once_over(_)
+    ride.status is :cancelled | :offered(_, _) | :booked(_) | :archived(_)
       or result.any(call => call.ride == index)
   }
 

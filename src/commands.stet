@@ -279,9 +279,9 @@ pub fn explain(refusal: Refusal) -> Text {
     :not_offered(name, index) => "ride {index + 1} isn't on offer to {name}"
     :is_booked(name, index) => "{name} is booked for ride {index + 1}, and has to decline it first"
     :is_over(index) => "ride {index + 1} is over"
-    :may_have_been_driven(index) =>
+    :needs_not_driven(index) =>
       "ride {index + 1} is over: if it wasn't driven, cancel it with --not-driven"
-    :not_driven(index) => "ride {index + 1} hasn't been driven"
+    :not_over(index) => "ride {index + 1} hasn't been driven"
     :is_cancelled(index) => "ride {index + 1} is cancelled"
     :clash(name, index) => "{name} has ride {index + 1} at that time"
     :no_room(name, index) => "{name}'s vehicle doesn't have the room that ride {index + 1} needs"

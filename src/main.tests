@@ -959,7 +959,7 @@ test "a ride that was only over by a wrong clock moves with its driver and its r
 // A scheme as it was saved by a command that ran with the clock past 2040.
 const wrong_clock_bytes: [u8] = embed "samples/wrong-clock.json"
 
-test "of two rides that were saved as over, only the past one is" with scenarios {
+test "of two archived rides, only the past one is over" with scenarios {
   with_scheme(() => {
     write_file("village/scheme.json", wrong_clock_bytes)
     expect_refusal(

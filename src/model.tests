@@ -96,7 +96,7 @@ data Trip {
   deadline: Int = 0,
   is_offer_written: Bool = false,
   driver: Who? = none,
-  was_once_over: Bool = false,  // This is saved, but none of the model's rules looks at it.
+  is_archived: Bool = false,  // This is saved, but none of the model's rules looks at it.
   is_cancelled: Bool = false,
   passed: Set<Who> = Set(),
   declined: Set<Who> = Set(),
@@ -132,8 +132,7 @@ fn Model.can_be_asked(self, who: Who, trip: Trip) -> Bool {
 
 fn Model.catch_up(edit self) {
   for edit trip in @trips {
-    trip.was_once_over =
-      trip.driver is not none and (trip.was_once_over or trip.slot.after() <= @now)
+    trip.is_archived = trip.driver is not none and (trip.is_archived or trip.slot.after() <= @now)
     who = trip.asked else continue
     if not trip.is_offer_written {
       trip.deadline = max(trip.deadline, min(@now + 4, trip.slot.first()))
@@ -312,7 +311,7 @@ fn Model.bookings(self, who: Who) -> List<Trip> {
 
 fn Trip.status(self) -> Status {
   if @driver is some(who) {
-    return if @was_once_over { :once_over(who.name) } else { :booked(who.name) }
+    return if @is_archived { :archived(who.name) } else { :booked(who.name) }
   }
 
   if @asked is some(who) { return :offered(who.name, at(@deadline)) }
@@ -542,8 +541,8 @@ fn expect_agreement(beginning: Beginning, steps: [Step]) {
 
     for i, trip in model.trips {
       for who in reachable {
-        // A driver isn't written to when a ride is over, so this is its status before then.
-        status = Trip { ..trip, was_once_over: false }.status()
+        // A driver isn't written to when a ride is archived, so this is its status before then.
+        status = Trip { ..trip, is_archived: false }.status()
         truth: Status? = if (trip.asked else trip.driver) == who { status } else { none }
         expect belief(who.name, latest.get((who.name, i))) == truth
 

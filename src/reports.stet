@@ -59,7 +59,7 @@ fn status_text(scheme: Scheme, ride: Ride) -> Text {
   match ride.status {
     :waiting => "NO DRIVER"
     :offered(name, deadline) => "offered to {name} until {moment_text(deadline)}"
-    :booked(name) | :once_over(name) => contact(scheme, name)
+    :booked(name) | :archived(name) => contact(scheme, name)
     :cancelled => "cancelled"
   }
 }
@@ -93,7 +93,7 @@ pub fn day_sheet(scheme: Scheme, date: Date) -> Text {
 
 pub fn ride_line(scheme: Scheme, index: Size) -> Text {
   ride = scheme.rides[index]
-  verb = if ride.status is :booked(_) | :once_over(_) { "booked with " } else { "" }
+  verb = if ride.status is :booked(_) | :archived(_) { "booked with " } else { "" }
   "Ride {index + 1}, {span_text(ride.request.hours)}: {verb}{status_text(scheme, ride)}\n"
 }
 
@@ -164,7 +164,7 @@ fn call_entry(scheme: Scheme, call: Call, now: Moment, mileage: Map<Name, Int>) 
 
 // Says why a driver who is worth ringing hasn't got the ride already.
 fn standing(scheme: Scheme, ride: Ride, name: Name, committed: Set<Name>) -> Str {
-  if ride.is_offered_to(name) { return "has the offer" }
+  if ride.asked() == name { return "has the offer" }
   if ride.passes.has(name) { return "didn't answer" }
   if not scheme.drivers[name].is_free_for(ride.request.hours) { return "not listed as free" }
   if committed.has(name) { "has another offer at that time" } else { "not asked" }

@@ -15,11 +15,12 @@ pub type Status =
   | offered(driver: Name, deadline: Moment)
   | booked(driver: Name)
   // It's booked, and some command has run after its hours. That only spares it the checks on a
-  // saved scheme's bookings. The clock may have been wrong, so commands go by `Ride.is_over`.
-  | once_over(driver: Name)
+  // saved scheme's bookings. The clock may have been wrong, so an archived ride may still be to
+  // come, and only `Ride.is_over` says whether it's over.
+  | archived(driver: Name)
   | cancelled
 
-pub Status is Json { once_over as "over" }
+pub Status is Json { archived as "over" }
 
 // Why a driver who was asked isn't asked again.
 pub type Pass = no_answer | declined
@@ -41,17 +42,17 @@ pub fn Ride.holder(self) -> Name? {
   claim result == (@driver() else @asked())
 
   match @status {
-    :offered(driver, _) | :booked(driver) | :once_over(driver) => driver
+    :offered(driver, _) | :booked(driver) | :archived(driver) => driver
     :waiting | :cancelled => none
   }
 }
 
 // Returns the driver who has agreed to this ride.
 pub fn Ride.driver(self) -> Name? {
-  claim if @status is :booked(name) | :once_over(name) { result == name } else { result is none }
+  claim if @status is :booked(name) | :archived(name) { result == name } else { result is none }
 
   match @status {
-    :booked(driver) | :once_over(driver) => driver
+    :booked(driver) | :archived(driver) => driver
     :waiting | :offered(_, _) | :cancelled => none
   }
 }
@@ -59,10 +60,6 @@ pub fn Ride.driver(self) -> Name? {
 // Returns the driver who has this ride on offer.
 pub fn Ride.asked(self) -> Name? {
   if @status is :offered(driver, _) { driver } else { none }
-}
-
-pub fn Ride.is_offered_to(self, name: Name) -> Bool {
-  @status is :offered(driver, _) and driver == name
 }
 
 // An overnight ride belongs to this date.

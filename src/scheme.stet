@@ -23,8 +23,8 @@ pub type Scheme {
 }
   claim @answer_time >= 1s, "the answer time is under a second"
 
-  // Whoever is offered or booked for a ride has the seats and the wheelchair room for it. Once it
-  // has been over they may not, and `change_driver` says what they have to keep.
+  // Whoever is offered or booked for a ride has the seats and the wheelchair room for it. Once it's
+  // archived they may not, and `change_driver` says what they have to keep.
   claim every ride in @rides {
     if ride.status is :offered(name, _) | :booked(name) {
       @drivers.get(name) is some(driver)
@@ -34,15 +34,15 @@ pub type Scheme {
   },
     "a ride's driver is unknown, or doesn't have room for it"
 
-  // They have no other ride at that time, whether it's on offer, booked or over.
-  // allow(slow-guard): only rides still to come are compared with the rest.
+  // They have no other ride at that time, whether it's on offer, booked or archived.
+  // allow(slow-guard): only rides that aren't archived are compared with the rest.
   claim every index, ride in @rides {
     if ride.status is :offered(name, _) | :booked(name) {
       every other_index, other in @rides {
         other.request.hours.end <= ride.request.hours.start
           or ride.request.hours.end <= other.request.hours.start
           or other_index == index
-          or not (other.status is :offered(holder, _) | :booked(holder) | :once_over(holder)
+          or not (other.status is :offered(holder, _) | :booked(holder) | :archived(holder)
             and holder == name)
       }
     }
@@ -66,15 +66,15 @@ pub type Scheme {
   },
     "an offer overlaps its driver's busy hours"
 
-  // The day sheet can still name the driver of a ride that's over.
+  // The day sheet can still name an archived ride's driver.
   claim every ride in @rides {
-    if ride.status is :once_over(name) { @drivers.has(name) }
+    if ride.status is :archived(name) { @drivers.has(name) }
   },
     "a past ride's driver is unknown"
 
-  // So a driver who takes a ride over is never paid for the last one's miles.
+  // So a ride's next driver is never paid for the last one's miles.
   claim every ride in @rides {
-    ride.real_miles is none or ride.status is :booked(_) | :once_over(_)
+    ride.real_miles is none or ride.status is :booked(_) | :archived(_)
   },
     "a ride has real miles, but no driver"
 
@@ -145,12 +145,12 @@ pub type Scheme {
     keeps_passes((old self).rides, @rides)
   }
 
-  // The rules on room and clashes let off a ride that was once over, so only `catch_up` marks one.
+  // The rules on room and clashes let off an archived ride, so only `catch_up` archives one.
   claim every method except [catch_up, close_all_overdue, close_if_overdue] {
-    ends_no_ride((old self).rides, @rides)
+    archives_no_ride((old self).rides, @rides)
   }
 
-  // Two rides that were once over aren't compared on reading, but may still be to come.
+  // Two archived rides aren't compared on reading, but may still be to come.
   claim every method {
     if has_no_double_booking((old self).rides) { has_no_double_booking(@rides) }
   }
@@ -199,8 +199,8 @@ pub type Refusal =
   | not_offered(Name, index: Size)
   | is_booked(Name, index: Size)
   | is_over(index: Size)
-  | may_have_been_driven(index: Size)
-  | not_driven(index: Size)
+  | needs_not_driven(index: Size)
+  | not_over(index: Size)
   | is_cancelled(index: Size)
   | clash(Name, index: Size)
   | no_room(Name, index: Size)

@@ -51,9 +51,9 @@ spec fn keeps_cancellations(was: [Ride], now: [Ride]) -> Bool {
   }
 }
 
-spec fn ends_no_ride(was: [Ride], now: [Ride]) -> Bool {
+spec fn archives_no_ride(was: [Ride], now: [Ride]) -> Bool {
   every index, ride in now {
-    ride.status is not :once_over(_) or was.get(index)?.status is some(:once_over(_))
+    ride.status is not :archived(_) or was.get(index)?.status is some(:archived(_))
   }
 }
 

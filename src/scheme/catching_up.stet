@@ -98,7 +98,7 @@ fn Scheme.close_if_overdue(edit self, index: Size, now: Moment) {
       @rides[index].passes[name] = :no_answer
       @rides[index].status = :waiting
     }
-    :booked(name) if ride.request.hours.end <= now => @rides[index].status = :once_over(name)
+    :booked(name) if ride.request.hours.end <= now => @rides[index].status = :archived(name)
     else => {}
   }
 }
@@ -112,16 +112,16 @@ pub spec fn Scheme.is_caught_up(self, now: Moment) -> Bool {
       :waiting => ride.request.hours.start <= now
         or every name, _ in @drivers { not @is_suitable(name, ride) }
       :booked(_) => now < ride.request.hours.end
-      :once_over(_) | :cancelled => true
+      :archived(_) | :cancelled => true
     }
   }
 }
 
-// A ride is only marked once its hours are over. An offer is only taken from a driver once its time
-// is up, and nobody else loses their turn.
+// A ride is only archived once its hours are over. An offer is only taken from a driver once its
+// time is up, and nobody else loses their turn.
 spec fn closes_only_overdue(was: Ride, ride: Ride, now: Moment) -> Bool {
-  if ride.status is :once_over(_)
-      and was.status is not :once_over(_)
+  if ride.status is :archived(_)
+      and was.status is not :archived(_)
       and now < ride.request.hours.end {
     return false
   }

@@ -169,7 +169,7 @@ fn Scheme.replace_driver(edit self, name: Name, driver: Driver) {
   for index in 0..@rides.size {
     request = @rides[index].request
     still_suits = driver.can_drive(request.hours, request.needs)
-    if @rides[index].is_offered_to(name) and not still_suits { @withdraw(index) }
+    if @rides[index].asked() == name and not still_suits { @withdraw(index) }
   }
 
   @drivers[name] = driver

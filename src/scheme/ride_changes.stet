@@ -54,7 +54,7 @@ pub fn Scheme.set_real_miles(edit self, index: Size, miles: Miles, now: Moment) 
     )
   }
 
-  if not @ride(index).is_over(now) { fail Refusal.not_driven(index) }
+  if not @ride(index).is_over(now) { fail Refusal.not_over(index) }
   @rides[index].real_miles = miles
   @rides[index].driver() else panic("a ride that's over has a driver")
 }
@@ -79,7 +79,7 @@ pub fn Scheme.accept(edit self, index: Size, name: Name, now: Moment) {
       @post.tell(name, index, :booked)
       @rides[index].status = :booked(name)
     }
-    :booked(driver) | :once_over(driver) if driver == name => {}
+    :booked(driver) | :archived(driver) if driver == name => {}
     :cancelled => fail Refusal.is_cancelled(index)
     _ if ride.passes.get(name) is some(:no_answer) => fail Refusal.too_late(name, index)
     else => fail Refusal.not_offered(name, index)
@@ -167,8 +167,8 @@ pub fn Scheme.assign(edit self, index: Size, name: Name, now: Moment) {
   has_room = @driver(name).has_room_for(request.needs)
   if @rides[index].is_over(now) { fail Refusal.is_over(index) }
   match @rides[index].status {
-    :booked(driver) | :once_over(driver) if driver == name => return
-    :booked(driver) | :once_over(driver) => fail Refusal.is_booked(driver, index)
+    :booked(driver) | :archived(driver) if driver == name => return
+    :booked(driver) | :archived(driver) => fail Refusal.is_booked(driver, index)
     :cancelled => fail Refusal.is_cancelled(index)
     :waiting | :offered(_, _) => {}
   }
@@ -191,7 +191,7 @@ fn Scheme.withdraw_during(edit self, name: Name, hours: Span) {
   }
 
   for index in 0..@rides.size {
-    if @rides[index].is_offered_to(name) and @rides[index].request.hours.overlaps(hours) {
+    if @rides[index].asked() == name and @rides[index].request.hours.overlaps(hours) {
       @withdraw(index)
     }
   }
@@ -297,7 +297,7 @@ pub fn Scheme.cancel(edit self, index: Size, now: Moment, not_driven: Bool) {
   claim keeps_other_drivers(old @rides, @rides, index)
   claim every at in 0..@rides.size { at == index or keeps_offer(old @rides, @rides, at) }
 
-  if @ride(index).is_over(now) and not not_driven { fail Refusal.may_have_been_driven(index) }
+  if @ride(index).is_over(now) and not not_driven { fail Refusal.needs_not_driven(index) }
   if @rides[index].holder() is some(name) { @post.tell(name, index, :cancelled) }
   @rides[index].status = :cancelled
   @rides[index].real_miles = none
