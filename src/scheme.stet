@@ -112,7 +112,7 @@ pub type Scheme {
     catch_up,
     offer_all_waiting,
     offer,
-    close_all_overdue,
+    expire_and_archive,
     extend_if_unsent,
   ] { sets_no_deadline((old self).rides, @rides) }
   claim every method { @answer_time == (old self).answer_time }
@@ -127,8 +127,8 @@ pub type Scheme {
     change_driver,
     mark_busy,
     catch_up,
-    close_all_overdue,
-    close_if_overdue,
+    expire_and_archive,
+    expire_if_overdue,
     replace_driver,
     withdraw,
     withdraw_during,
@@ -141,12 +141,12 @@ pub type Scheme {
 
   // A driver only loses their turn by declining, or when `catch_up` finds their offer overdue.
   // They only get it back if the ride moves.
-  claim every method except [decline, move_ride, catch_up, close_all_overdue, close_if_overdue] {
+  claim every method except [decline, move_ride, catch_up, expire_and_archive, expire_if_overdue] {
     keeps_passes((old self).rides, @rides)
   }
 
   // The rules on room and clashes let off an archived ride, so only `catch_up` archives one.
-  claim every method except [catch_up, close_all_overdue, close_if_overdue] {
+  claim every method except [catch_up, expire_and_archive, archive_if_over] {
     archives_no_ride((old self).rides, @rides)
   }
 

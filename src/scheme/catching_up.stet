@@ -90,17 +90,17 @@ fn Scheme.extend_if_unsent(edit self, index: Size, now: Moment) {
   }
 }
 
-fn Scheme.close_if_overdue(edit self, index: Size, now: Moment) {
-  ride = @rides[index]
-  match ride.status {
-    :offered(name, deadline) if deadline <= now => {
-      @post.tell(name, index, :expired)
-      @rides[index].passes[name] = :no_answer
-      @rides[index].status = :waiting
-    }
-    :booked(name) if ride.request.hours.end <= now => @rides[index].status = :archived(name)
-    else => {}
-  }
+fn Scheme.expire_if_overdue(edit self, index: Size, now: Moment) {
+  :offered(name, deadline) = @rides[index].status else return
+  if now < deadline { return }
+  @post.tell(name, index, :expired)
+  @rides[index].passes[name] = :no_answer
+  @rides[index].status = :waiting
+}
+
+fn Scheme.archive_if_over(edit self, index: Size, now: Moment) {
+  :booked(name) = @rides[index].status else return
+  if @rides[index].is_over(now) { @rides[index].status = :archived(name) }
 }
 
 // Nothing is left to do at this moment: no offer is overdue, and no ride that still needs a driver
@@ -117,15 +117,12 @@ pub spec fn Scheme.is_caught_up(self, now: Moment) -> Bool {
   }
 }
 
-// A ride is only archived once its hours are over. An offer is only taken from a driver once its
-// time is up, and nobody else loses their turn.
-spec fn closes_only_overdue(was: Ride, ride: Ride, now: Moment) -> Bool {
-  if ride.status is :archived(_)
-      and was.status is not :archived(_)
-      and now < ride.request.hours.end {
-    return false
-  }
+spec fn archives_only_if_over(was: Ride, ride: Ride, now: Moment) -> Bool {
+  ride.status is not :archived(_) or was.status is :archived(_) or ride.request.hours.end <= now
+}
 
+// An offer is only taken from a driver once its time is up, and nobody else loses their turn.
+spec fn expires_only_if_overdue(was: Ride, ride: Ride, now: Moment) -> Bool {
   if was.status is :offered(name, deadline) and ride.asked() != name {
     deadline <= now and every other: Name {
       ride.passes.has(other) == (other == name or was.passes.has(other))
@@ -146,7 +143,7 @@ spec fn keeps_to_deadline(was: Scheme, index: Size, ride: Ride, now: Moment) -> 
   }
 }
 
-// Does all that has fallen due. Overdue offers are closed first, as that frees their drivers. Then
+// Does all that has fallen due. Overdue offers expire first, as that frees their drivers. Then
 // the most urgent ride has the first pick.
 pub fn Scheme.catch_up(edit self, now: Moment) {
   spec was = old @rides
@@ -156,7 +153,8 @@ pub fn Scheme.catch_up(edit self, now: Moment) {
 
   claim @is_caught_up(now)
   claim @rides.size == was.size
-    and every index, ride in @rides { closes_only_overdue(was[index], ride, now) }
+  claim every index, ride in @rides { expires_only_if_overdue(was[index], ride, now) }
+  claim every index, ride in @rides { archives_only_if_over(was[index], ride, now) }
 
   claim every index, ride in @rides { keeps_to_deadline(old self, index, ride, now) }
 
@@ -181,38 +179,48 @@ pub fn Scheme.catch_up(edit self, now: Moment) {
     }
   }
 
-  @close_all_overdue(now)
-  spec closed = @rides
+  @expire_and_archive(now)
+  spec before_offers = @rides
   @offer_all_waiting(now)
 
   // Nobody is asked again about an offer that has just run out, so it doesn't count either way.
   prove every at, ride in @rides {
-    if ride.holder() is some(name) { (was[at].holder() == name) == (closed[at].holder() == name) }
+    if ride.holder() is some(name) {
+      (was[at].holder() == name) == (before_offers[at].holder() == name)
+    }
   }
 
   prove every index in 0..was.size {
     every name: Name {
       miles_by_then(@rides, name, index, was, date_of(now))
-        == miles_by_then(@rides, name, index, closed, date_of(now))
+        == miles_by_then(@rides, name, index, before_offers, date_of(now))
     }
   } by {
-    same_rides_same_miles(@rides, was, @rides, closed, name, index, date_of(now))
+    same_rides_same_miles(@rides, was, @rides, before_offers, name, index, date_of(now))
   }
 
-  prove every index, ride in closed {
+  prove every index, ride in before_offers {
     if ride.status is :waiting and now < ride.request.hours.start {
       @skips_nobody(index, was, date_of(now))
     }
   } by {
-    prove @skips_nobody(index, closed, date_of(now))
+    prove @skips_nobody(index, before_offers, date_of(now))
   }
 }
 
-fn Scheme.close_all_overdue(edit self, now: Moment) {
+fn Scheme.expire_and_archive(edit self, now: Moment) {
   spec was = old @rides
   claim @rides.size == was.size
-    and every index, ride in @rides { closes_only_overdue(was[index], ride, now) }
-  claim every ride in @rides { not is_overdue(ride, now) }
+  claim every index, ride in @rides { expires_only_if_overdue(was[index], ride, now) }
+  claim every index, ride in @rides { archives_only_if_over(was[index], ride, now) }
+  claim every ride in @rides {
+    if ride.status is :offered(_, deadline) { now < deadline }
+  }
+
+  claim every ride in @rides {
+    if ride.status is :booked(_) { now < ride.request.hours.end }
+  }
+
   claim every index, ride in @rides { keeps_to_deadline(old self, index, ride, now) }
 
   for index in 0..@rides.size {
@@ -222,13 +230,9 @@ fn Scheme.close_all_overdue(edit self, now: Moment) {
     }
 
     @extend_if_unsent(index, now)
-    @close_if_overdue(index, now)
+    @expire_if_overdue(index, now)
+    @archive_if_over(index, now)
   }
-}
-
-spec fn is_overdue(ride: Ride, now: Moment) -> Bool {
-  (ride.status is :offered(_, deadline) and deadline <= now)
-    or (ride.status is :booked(_) and ride.request.hours.end <= now)
 }
 
 // All that happened to the ride, if anything, is that it was waiting and is now on offer.
