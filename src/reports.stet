@@ -56,11 +56,11 @@ pub fn still_busy(driver: Driver, freed: [Span]) -> Text {
 }
 
 fn status_text(scheme: Scheme, ride: Ride) -> Text {
+  if ride.driver() is some(name) { return contact(scheme, name) }
   match ride.status {
-    :waiting => "NO DRIVER"
     :offered(name, deadline) => "offered to {name} until {moment_text(deadline)}"
-    :booked(name) | :archived(name) => contact(scheme, name)
     :cancelled => "cancelled"
+    else => "NO DRIVER"
   }
 }
 
@@ -93,7 +93,7 @@ pub fn day_sheet(scheme: Scheme, date: Date) -> Text {
 
 pub fn ride_line(scheme: Scheme, index: Size) -> Text {
   ride = scheme.rides[index]
-  verb = if ride.status is :booked(_) | :archived(_) { "booked with " } else { "" }
+  verb = if ride.driver() is not none { "booked with " } else { "" }
   "Ride {index + 1}, {span_text(ride.request.hours)}: {verb}{status_text(scheme, ride)}\n"
 }
 

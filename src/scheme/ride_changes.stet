@@ -73,13 +73,13 @@ pub fn Scheme.accept(edit self, index: Size, name: Name, now: Moment) {
 
   _ = @driver(name)
   ride = @ride(index)
+  if ride.driver() == name { return }
   match ride.status {
     :offered(driver, deadline) if driver == name => {
       if deadline <= now { fail Refusal.too_late(name, index) }
       @post.tell(name, index, :booked)
       @rides[index].status = :booked(name)
     }
-    :booked(driver) | :archived(driver) if driver == name => {}
     :cancelled => fail Refusal.is_cancelled(index)
     _ if ride.passes.get(name) is some(:no_answer) => fail Refusal.too_late(name, index)
     else => fail Refusal.not_offered(name, index)
@@ -166,13 +166,12 @@ pub fn Scheme.assign(edit self, index: Size, name: Name, now: Moment) {
   request = copy @ride(index).request
   has_room = @driver(name).has_room_for(request.needs)
   if @rides[index].is_over(now) { fail Refusal.is_over(index) }
-  match @rides[index].status {
-    :booked(driver) | :archived(driver) if driver == name => return
-    :booked(driver) | :archived(driver) => fail Refusal.is_booked(driver, index)
-    :cancelled => fail Refusal.is_cancelled(index)
-    :waiting | :offered(_, _) => {}
+  if @rides[index].driver() is some(driver) {
+    if driver == name { return }
+    fail Refusal.is_booked(driver, index)
   }
 
+  if @rides[index].status is :cancelled { fail Refusal.is_cancelled(index) }
   if not has_room { fail Refusal.no_room(name, index) }
   if @booking_during(name, request.hours, index) is some(other) { fail Refusal.clash(name, other) }
 
