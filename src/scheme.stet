@@ -97,12 +97,12 @@ pub type Scheme {
   claim every method { keeps_all_but_hours((old self).rides, @rides) }
   claim every method except [move_ride] { keeps_requests((old self).rides, @rides) }
 
-  // Only these four give a ride a driver or take one away, and each says below when it does.
-  claim every method except [accept, assign, decline, cancel] {
+  // Only these give a ride a driver or take one away, and the public ones each say when they do.
+  claim every method except [accept, assign, decline, cancel, place_driver] {
     keeps_drivers((old self).rides, @rides)
   }
 
-  // Only `catch_up` and its two helpers ask a driver, and it says below whom it asks.
+  // Only `catch_up` and its two helpers ask a driver, and it says whom it asks.
   claim every method except [catch_up, offer_all_waiting, offer] {
     asks_nobody_new((old self).rides, @rides)
   }
@@ -117,7 +117,7 @@ pub type Scheme {
   ] { sets_no_deadline((old self).rides, @rides) }
   claim every method { @answer_time == (old self).answer_time }
 
-  // Only these end an offer, and the public ones say below which.
+  // Only these end an offer, and the public ones say which.
   claim every method except [
     accept,
     decline,
@@ -130,6 +130,7 @@ pub type Scheme {
     expire_and_archive,
     expire_if_overdue,
     replace_driver,
+    place_driver,
     withdraw,
     withdraw_during,
   ] {

@@ -173,12 +173,54 @@ pub fn Scheme.assign(edit self, index: Size, name: Name, now: Moment) {
 
   if @rides[index].status is :cancelled { fail Refusal.is_cancelled(index) }
   if not has_room { fail Refusal.no_room(name, index) }
-  if @booking_during(name, request.hours, index) is some(other) { fail Refusal.clash(name, other) }
+  @place_driver(index, name, request.hours)
+}
 
+// Books the driver for the ride in those hours, which are its own or the ones that it's moving to.
+// Their offers give way to it, and so does any offer of it, but their other bookings don't.
+fn Scheme.place_driver(edit self, index: Size, name: Name, hours: Span) {
+  proved require @drivers.get(name) is some(driver)
+    and @rides.get(index) is some(ride)
+    and (ride.driver() == name
+      or (ride.status is :waiting | :offered(_, _)
+        and hours == ride.request.hours
+        and driver.has_room_for(ride.request.needs)))
+
+  claim if succeeds { @post.owes(name, index) } else { identical(self, old self) }
+  claim if succeeds {
+    every at, was in old @rides {
+      @rides[at].status
+        == if at == index and was.driver() is none {
+          :booked(name)
+        } else if was.asked() == name and was.request.hours.overlaps(hours) {
+          :waiting
+        } else {
+          was.status
+        }
+    }
+  }
+
+  // It's then their only ride in those hours.
+  claim if succeeds {
+    @rides[index].status is :booked(placed) | :archived(placed) and placed == name
+  }
+
+  claim if succeeds {
+    every at, other in @rides {
+      if other.status is :offered(holder, _) | :booked(holder) | :archived(holder)
+          and holder == name
+          and at != index {
+        other.request.hours.end <= hours.start or hours.end <= other.request.hours.start
+      }
+    }
+  }
+
+  if @booking_during(name, hours, index) is some(other) { fail Refusal.clash(name, other) }
   @withdraw(index)
-  @withdraw_during(name, request.hours)
+  @withdraw_during(name, hours)
+  prove every message in @post.unsent { message.ride != index or message.news is not :offer(_) }
   @post.tell(name, index, :booked)
-  @rides[index].status = :booked(name)
+  if @rides[index].driver() is none { @rides[index].status = :booked(name) }
 }
 
 // Withdraws the driver's offers in those hours.
@@ -228,8 +270,8 @@ spec fn can_move(rides: [Ride], index: Int, ride: Ride, hours: Span, now: Moment
     }
 }
 
-// A booked ride keeps its driver, who has said yes on the phone, so it's placed as `assign` would
-// place it. Any other is left waiting, for `catch_up` to offer.
+// A booked ride keeps its driver, who has said yes on the phone. Any other is left waiting, for
+// `catch_up` to offer.
 pub fn Scheme.move_ride(edit self, index: Size, hours: Span, now: Moment) {
   claim succeeds
     == (old @rides.get(index) is some(was) and can_move(old @rides, index, was, hours, now))
@@ -271,11 +313,11 @@ pub fn Scheme.move_ride(edit self, index: Size, hours: Span, now: Moment) {
 
   if hours == ride.request.hours { return }
   if ride.driver() is some(name) {
-    if @booking_during(name, hours, index) is some(other) { fail Refusal.clash(name, other) }
-    @withdraw_during(name, hours)
-    @post.tell(name, index, :booked)
+    @place_driver(index, name, hours)
+    prove @rides[index].status == ride.status
   } else {
     @withdraw(index)
+    prove @rides[index].status is :waiting
   }
 
   @rides[index].request = request
