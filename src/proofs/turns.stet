@@ -46,6 +46,12 @@ spec fn Scheme.had_its_pick(self, index: Int, was: [Ride], now: Moment) -> Bool 
     and @skips_nobody(index, was, date_of(now))
 }
 
+// Each of the `picked` rides has had a fair pick, and no other ride has been offered since `was`.
+spec fn Scheme.has_picked_fairly(self, picked: [Size], was: [Ride], now: Moment) -> Bool {
+  (every at, ride in @rides { was.get(at)?.status == ride.status or picked.has(at) })
+    and every at in picked { @had_its_pick(at, was, now) }
+}
+
 // All that happened from `before` to `after` is that ride `index`, which was waiting, had its pick.
 spec fn is_one_pick(before: [Ride], after: [Ride], index: Int) -> Bool {
   after.size == before.size
@@ -110,5 +116,101 @@ proof fn a_pick_adds_its_miles(before: [Ride], after: [Ride], picked: Int, today
     miles_on_rides(after, name, today)
       == miles_on_rides(before, name, today)
         + if after[picked].holder() == name { miles_that_count(after[picked], today) } else { 0 }
+  }
+}
+
+// One step of `offer_all_waiting`, in which the next ride of the queue has its pick.
+proof fn one_more_pick(
+  before: Scheme,
+  after: Scheme,
+  queue: [Size],
+  done: Size,
+  was: [Ride],
+  mileage: Map<Name, Int>,
+  now: Moment,
+) {
+  require done < queue.size and was.size == before.rides.size
+  require every at in queue { at < was.size and was[at].status is :waiting }
+  require every earlier in 0..done { goes_before(before.rides, queue[earlier], queue[done]) }
+  require before.has_picked_fairly(queue[..done], was, now)
+  require is_recent_mileage(mileage, before.drivers, before.rides, date_of(now))
+
+  require identical(after.drivers, before.drivers)
+  require is_one_pick(before.rides, after.rides, queue[done])
+  require if now < before.rides[queue[done]].request.hours.start {
+    before.is_right_to_ask(after.rides[queue[done]].asked(), before.rides[queue[done]], mileage)
+  } else {
+    after.rides[queue[done]].status is :waiting
+  }
+
+  claim after.has_picked_fairly(queue[..done + 1], was, now)
+  claim every name: Name {
+    ride = after.rides[queue[done]]
+    miles_on_rides(after.rides, name, date_of(now))
+      == miles_on_rides(before.rides, name, date_of(now))
+        + if ride.holder() == name { miles_that_count(ride, date_of(now)) } else { 0 }
+  }
+
+  index = queue[done]
+  today = date_of(now)
+  prove every at, ride in before.rides {
+    ride.status == was[at].status or goes_before(before.rides, at, index)
+  }
+
+  prove every name: Name {
+    miles_by_then(before.rides, name, index, was, today)
+      == miles_on_rides(before.rides, name, today)
+  } by {
+    miles_by_now(before.rides, name, index, was, today)
+  }
+
+  a_pick_leaves_the_past(before.rides, after.rides, index, index, was, today)
+  prove every name, driver in after.drivers {
+    mileage[name]
+      == driver.recent_other_miles(today) + miles_by_then(after.rides, name, index, was, today)
+  }
+
+  prove every name, _ in after.drivers {
+    if before.is_able(name, before.rides[index])
+        and not before.is_suitable(name, before.rides[index]) {
+      after.is_taken_first(name, index, was)
+    }
+  }
+
+  prove after.had_its_pick(index, was, now)
+
+  // A pick that was fair at its own moment stays so, whatever is offered after it.
+  prove every at in queue[..done] { after.had_its_pick(at, was, now) } by {
+    a_pick_leaves_the_past(before.rides, after.rides, index, at, was, today)
+  }
+
+  a_pick_adds_its_miles(before.rides, after.rides, index, today)
+}
+
+// Nobody is asked again about an offer that has just run out. So the picks are as fair when they're
+// judged from `was` as from `before_offers`, when those offers had gone.
+proof fn expired_offers_count_for_nobody(
+  scheme: Scheme,
+  was: [Ride],
+  before_offers: [Ride],
+  today: Date,
+) {
+  require every at, ride in scheme.rides {
+    if ride.holder() is some(name) {
+      (was.get(at)?.holder() == name) == (before_offers.get(at)?.holder() == name)
+    }
+  }
+
+  claim every index in 0..scheme.rides.size {
+    if scheme.skips_nobody(index, before_offers, today) { scheme.skips_nobody(index, was, today) }
+  }
+
+  prove every index in 0..scheme.rides.size {
+    every name: Name {
+      miles_by_then(scheme.rides, name, index, was, today)
+        == miles_by_then(scheme.rides, name, index, before_offers, today)
+    }
+  } by {
+    same_rides_same_miles(scheme.rides, was, scheme.rides, before_offers, name, index, today)
   }
 }

@@ -17,13 +17,23 @@ spec fn Scheme.is_suitable(self, name: Name, ride: Ride) -> Bool {
   }
 }
 
+// If anyone is suitable, a suitable driver with the least mileage is asked. Otherwise nobody is.
+spec fn Scheme.is_right_to_ask(self, asked: Name?, ride: Ride, mileage: Map<Name, Int>) -> Bool {
+  if asked is some(chosen) and not @is_suitable(chosen, ride) { return false }
+  every name, _ in @drivers {
+    if @is_suitable(name, ride) {
+      asked is some(chosen)
+        and mileage.get(chosen) is some(least)
+        and mileage.get(name) is some(miles)
+        and least <= miles
+    }
+  }
+}
+
 // Returns the suitable driver with the least recent mileage. A tie goes to the first by name.
 fn Scheme.next_to_ask(self, ride: Ride, mileage: Map<Name, Int>) -> Name? {
   proved require every name, _ in @drivers { mileage.has(name) }
-  claim if result is some(chosen) { @is_suitable(chosen, ride) }
-  claim every name, _ in @drivers {
-    if @is_suitable(name, ride) { result is some(chosen) and mileage[chosen] <= mileage[name] }
-  }
+  claim @is_right_to_ask(result, ride, mileage)
 
   committed = @committed_during(ride.request.hours)
   var best: (Int, Name)? = none
@@ -59,6 +69,7 @@ fn Scheme.offer(edit self, index: Size, now: Moment, mileage: Map<Name, Int>) {
   spec was = old @rides[index]
   claim if was.status is :waiting and now < was.request.hours.start {
     @rides[index].asked() == (old self).next_to_ask(was, mileage)
+      and (old self).is_right_to_ask(@rides[index].asked(), was, mileage)
   } else {
     identical(self, old self)
   }
@@ -182,30 +193,7 @@ pub fn Scheme.catch_up(edit self, now: Moment) {
   @expire_and_archive(now)
   spec before_offers = @rides
   @offer_all_waiting(now)
-
-  // Nobody is asked again about an offer that has just run out, so it doesn't count either way.
-  prove every at, ride in @rides {
-    if ride.holder() is some(name) {
-      (was[at].holder() == name) == (before_offers[at].holder() == name)
-    }
-  }
-
-  prove every index in 0..was.size {
-    every name: Name {
-      miles_by_then(@rides, name, index, was, date_of(now))
-        == miles_by_then(@rides, name, index, before_offers, date_of(now))
-    }
-  } by {
-    same_rides_same_miles(@rides, was, @rides, before_offers, name, index, date_of(now))
-  }
-
-  prove every index, ride in before_offers {
-    if ride.status is :waiting and now < ride.request.hours.start {
-      @skips_nobody(index, was, date_of(now))
-    }
-  } by {
-    prove @skips_nobody(index, before_offers, date_of(now))
-  }
+  proof expired_offers_count_for_nobody(self, was, before_offers, date_of(now))
 }
 
 fn Scheme.expire_and_archive(edit self, now: Moment) {
@@ -261,46 +249,13 @@ fn Scheme.offer_all_waiting(edit self, now: Moment) {
   var mileage = @mileage(today)
   queue = @in_time_order(ride => ride.status is :waiting)
   for done, index in queue {
-    invariant every at, ride in @rides { ride.status == was[at].status or queue[..done].has(at) }
     invariant is_recent_mileage(mileage, @drivers, @rides, today)
-
-    // A pick that was fair at its own moment stays so, whatever is offered after it.
-    invariant every at in queue[..done] { @had_its_pick(at, was, now) }
+    invariant @has_picked_fairly(queue[..done], was, now)
 
     spec before = self
-    prove not queue[..done].has(index)
-      and was[index].status is :waiting
-      and @rides[index].status is :waiting
-    prove every at, ride in @rides {
-      ride.status == was[at].status or goes_before(@rides, at, index)
-    }
-
-    prove every name: Name {
-      miles_by_then(@rides, name, index, was, today) == miles_on_rides(@rides, name, today)
-    } by {
-      miles_by_now(@rides, name, index, was, today)
-    }
-
+    prove not queue[..done].has(index) and @rides[index].status is :waiting
     @offer(index, now, mileage)
-    proof a_pick_leaves_the_past(before.rides, @rides, index, index, was, today)
-    prove every name, driver in @drivers {
-      mileage[name]
-        == driver.recent_other_miles(today) + miles_by_then(@rides, name, index, was, today)
-    }
-
-    prove every name, _ in @drivers {
-      if before.is_able(name, before.rides[index])
-          and not before.is_suitable(name, before.rides[index]) {
-        @is_taken_first(name, index, was)
-      }
-    }
-
-    prove @had_its_pick(index, was, now)
-    prove every at in queue[..done] { @had_its_pick(at, was, now) } by {
-      a_pick_leaves_the_past(before.rides, @rides, index, at, was, today)
-    }
-
-    proof a_pick_adds_its_miles(before.rides, @rides, index, today)
+    proof one_more_pick(before, self, queue, done, was, mileage, now)
     count_ride(edit mileage, @rides[index], today)  // Each offer counts before the next is made.
   }
 }
