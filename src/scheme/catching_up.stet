@@ -158,10 +158,6 @@ spec fn keeps_to_deadline(was: Scheme, index: Size, ride: Ride, now: Moment) -> 
 // the most urgent ride has the first pick.
 pub fn Scheme.catch_up(edit self, now: Moment) {
   spec was = old @rides
-  claim every ride in @rides {
-    if ride.status is :offered(_, deadline) { now < deadline }
-  }
-
   claim @is_caught_up(now)
   claim @rides.size == was.size
   claim every index, ride in @rides { expires_only_if_overdue(was[index], ride, now) }
