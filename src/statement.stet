@@ -1,4 +1,4 @@
-// What each driver is owed for the rides that they drove.
+// What each driver is owed for a period's rides, and which of those rides aren't over yet.
 part proofs/payments
 
 import cli
@@ -46,8 +46,11 @@ spec fn pence_paid_to(owed: [Payment], name: Name) -> Int {
   owed.sum(payment => if payment.driver == name { payment.pay.units } else { 0 })
 }
 
-fn is_on_statement(ride: Ride, period: Period, now: Moment) -> Bool {
-  ride.is_over(now) and period.first <= ride.pickup_date() <= period.last
+// A ride belongs to the statement for its pickup date, whether or not it's over.
+fn Period.includes(self, ride: Ride) -> Bool { @first <= ride.pickup_date() <= @last }
+
+fn is_payable(ride: Ride, period: Period, now: Moment) -> Bool {
+  ride.is_over(now) and period.includes(ride)
 }
 
 // Returns the indexes of the period's rides that may yet need paying, by pickup and then number.
@@ -59,9 +62,7 @@ pub fn not_over_yet(scheme: Scheme, period: Period, now: Moment) -> List<Size> {
   }
 
   scheme.in_time_order(ride => {
-    ride.status is not :cancelled
-      and now < ride.request.hours.end
-      and period.first <= ride.pickup_date() <= period.last
+    ride.status is not :cancelled and now < ride.request.hours.end and period.includes(ride)
   })
 }
 
@@ -96,7 +97,7 @@ pub fn payments(scheme: Scheme, period: Period, rate: PenceAMile, now: Moment) -
     every earlier in 0..later { result[earlier].driver != result[later].driver }
   }
 
-  driven = scheme.in_time_order(ride => is_on_statement(ride, period, now))
+  driven = scheme.in_time_order(ride => is_payable(ride, period, now))
   prove has_no_repeats(driven)
   names = scheme.drivers.keys().sorted()
   var owed = List<Payment>()

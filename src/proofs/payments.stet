@@ -5,7 +5,7 @@ part of statement
 proof fn listed_miles(rides: [Ride], driven: [Size], name: Name, period: Period, now: Moment) {
   require is_permutation(
     driven,
-    range_list(0, rides.size).filter(index => is_on_statement(rides[index], period, now)),
+    range_list(0, rides.size).filter(index => is_payable(rides[index], period, now)),
   )
   claim driven
       .filter(index => rides[index].driver() == name)
@@ -13,7 +13,7 @@ proof fn listed_miles(rides: [Ride], driven: [Size], name: Name, period: Period,
     == miles_driven_by(rides, name, period, now)
 
   all = range_list(0, rides.size)
-  listed = all.filter(index => is_on_statement(rides[index], period, now))
+  listed = all.filter(index => is_payable(rides[index], period, now))
   prove driven
       .filter(index => rides[index].driver() == name)
       .sum(index => Int(rides[index].real_miles else 0))
@@ -24,13 +24,13 @@ proof fn listed_miles(rides: [Ride], driven: [Size], name: Name, period: Period,
   }
 
   prove listed.sum(index => own_miles(rides, index, name))
-    == all.sum(index => if is_on_statement(rides[index], period, now) {
+    == all.sum(index => if is_payable(rides[index], period, now) {
       own_miles(rides, index, name)
     } else {
       0
     })
 
-  prove all.sum(index => if is_on_statement(rides[index], period, now) {
+  prove all.sum(index => if is_payable(rides[index], period, now) {
     own_miles(rides, index, name)
   } else {
     0
