@@ -66,6 +66,13 @@ pub fn not_over_yet(scheme: Scheme, period: Period, now: Moment) -> List<Size> {
   })
 }
 
+// Pays the real miles of the driver's own rides, out of those with the `payable` indexes.
+fn payment_to(driver: Name, rides: [Ride], payable: [Size], rate: PenceAMile) -> Payment {
+  own = payable.filter(index => rides[index].driver() == driver)
+  miles = own.sum(index => Int(rides[index].real_miles else 0))
+  Payment { driver, rides: own, miles, pay: Pounds.units(miles * rate) }
+}
+
 // Returns a payment for each driver who drove in the period, in name order.
 pub fn payments(scheme: Scheme, period: Period, rate: PenceAMile, now: Moment) -> List<Payment> {
   // Each driver is paid for the real miles of their own rides, once, and for nothing else.
@@ -97,59 +104,20 @@ pub fn payments(scheme: Scheme, period: Period, rate: PenceAMile, now: Moment) -
     every earlier in 0..later { result[earlier].driver != result[later].driver }
   }
 
-  driven = scheme.in_time_order(ride => is_payable(ride, period, now))
-  prove has_no_repeats(driven)
+  payable = scheme.in_time_order(ride => is_payable(ride, period, now))
+  prove has_no_repeats(payable)
   names = scheme.drivers.keys().sorted()
   var owed = List<Payment>()
   for done, driver in names {
-    invariant every name: Name {
-      pence_paid_to(owed, name)
-        == if names[..done].has(name) {
-          rate * miles_driven_by(scheme.rides, name, period, now)
-        } else {
-          0
-        }
-    }
+    invariant pays_just(owed, names[..done], scheme.rides, period, rate, now)
 
-    invariant every payment in owed {
-      payment.miles == miles_driven_by(scheme.rides, payment.driver, period, now)
-        and payment.pay.units == rate * payment.miles
-    }
-
-    invariant every index, ride in scheme.rides {
-      if ride.driver() is some(name)
-          and was_driven_by(ride, name, period, now)
-          and names[..done].has(name) {
-        any payment in owed { payment.driver == name and payment.rides.has(index) }
-      }
-    }
-
-    invariant every payment in owed {
-      names[..done].has(payment.driver) and has_no_repeats(payment.rides)
-    }
-
-    invariant every later in 0..owed.size {
-      every earlier in 0..later { owed[earlier].driver != owed[later].driver }
-    }
-
-    prove not names[..done].has(driver)
-    rides = driven.filter(index => scheme.rides[index].driver() == driver)
-    miles = rides.sum(index => Int(scheme.rides[index].real_miles else 0))
-    proof listed_miles(scheme.rides, driven, driver, period, now)
-    prove miles == miles_driven_by(scheme.rides, driver, period, now)
-    prove has_no_repeats(rides)
-    if rides.is_empty() { continue }
-    owed.push(Payment { driver, rides, miles, pay: Pounds.units(miles * rate) })
+    payment = payment_to(driver, scheme.rides, payable, rate)
+    proof own_rides_are_right(payment, scheme.rides, payable, period, rate, now)
+    proof one_more_payment(owed, payment, names, done, scheme.rides, period, rate, now)
+    if not payment.rides.is_empty() { owed.push(payment) }
   }
 
-  prove every name: Name {
-    names.has(name) or miles_driven_by(scheme.rides, name, period, now) == 0
-  } by {
-    if not names.has(name) {
-      prove every ride in scheme.rides { ride.driver() != name }
-    }
-  }
-
+  proof strangers_drove_nothing(scheme, names, period, now)
   owed
 }
 
