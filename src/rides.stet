@@ -1,9 +1,9 @@
 // A ride, and how far it has got toward having a driver.
 import json { Json }
 import time { Date }
-import unicode
 import ./drivers { Line, Miles, Name, Room }
 import ./spans { Span }
+import ./spelling { is_same_spelling }
 import ./uk_time { date_of }
 
 // `hours` is all the time that the driver is needed, including any wait and the way home.
@@ -78,33 +78,6 @@ pub fn Ride.is_coming_for(self, name: Name, now: Moment) -> Bool {
 pub fn Ride.is_same_journey(self, request: Request) -> Bool {
   @status is not :cancelled
     and @request.hours.overlaps(request.hours)
-    and as_spoken(@request.passenger) == as_spoken(request.passenger)
-    and as_spoken(@request.from) == as_spoken(request.from)
-}
-
-// Leaves out what can't be heard on the phone: capitals, spaces and punctuation.
-fn as_spoken(typed: Str) -> Text {
-  var spelling = ""
-  for char in unicode.name_key(typed).chars {
-    if is_part_of_spelling(char) { spelling.push_char(char) }
-  }
-
-  with_one_i(spelling)
-}
-
-fn is_part_of_spelling(char: Char) -> Bool {
-  match unicode.category(char) {
-    // These are the vowel signs and accents, and a few that can't be seen.
-    :nonspacing_mark | :spacing_mark => not unicode.is_default_ignorable(char)
-    :decimal_number | :letter_number | :other_number => true
-    else => unicode.is_letter(char)
-  }
-}
-
-// I is the capital of i in English and of ı in Turkish, where i's is İ. So all four are one letter.
-// The result is in NFD, where the lower case of İ is an i with a separate dot above.
-fn with_one_i(lower_case: Str) -> Text {
-  unicode.graphemes(unicode.nfd(lower_case).replace("ı", "i"))
-    .map(letter => if letter.starts_with("i") { letter.replace("\u{307}", "") } else { letter })
-    .join("")
+    and is_same_spelling(@request.passenger, request.passenger)
+    and is_same_spelling(@request.from, request.from)
 }

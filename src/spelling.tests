@@ -1,4 +1,8 @@
+// These go through `Ride.is_same_journey`, so that they cover both a passenger and a place.
+import ./drivers { Line }
 import ./examples { between, one_seat }
+import ./rides { Request, Ride }
+import ./spans { Span }
 
 table Words | first: Str | second: Str {
   jago      | "Mrs"      | "Jago"
@@ -36,16 +40,6 @@ fn journey(passenger: Line, from: Line, hours: Span) -> Request {
   Request { passenger, phone: "07", from, to: "Truro", hours, needs: one_seat }
 }
 
-test "a passenger or a place is the same just when its words are" (ours: Typing, theirs: Typing) {
-  is_same = ours.words == theirs.words
-  hours = between(1, 2)
-  by_name = Ride { request: journey(ours.line(), "Paul", hours) }
-  expect by_name.is_same_journey(journey(theirs.line(), "Paul", hours)) == is_same
-  by_place = Ride { request: journey("Kitto", ours.line(), hours) }
-  expect by_place.is_same_journey(journey("Kitto", theirs.line(), hours)) == is_same
-  expect not by_place.is_same_journey(journey("Kitto", theirs.line(), between(2, 3)))
-}
-
 // Returns whether they're taken for one passenger, which has to be just when they're one place.
 fn are_same(ours: Line, theirs: Line) -> Bool {
   hours = between(1, 2)
@@ -54,6 +48,18 @@ fn are_same(ours: Line, theirs: Line) -> Bool {
   is_same = by_name.is_same_journey(journey(theirs, "Paul", hours))
   expect by_place.is_same_journey(journey("Kitto", theirs, hours)) == is_same
   is_same
+}
+
+test "a passenger or a place is the same just when its words are" (ours: Typing, theirs: Typing) {
+  expect are_same(ours.line(), theirs.line()) == (ours.words == theirs.words)
+}
+
+test "a journey at another time is another journey, however it's typed" (
+  ours: Typing,
+  theirs: Typing,
+) {
+  earlier = Ride { request: journey("Kitto", ours.line(), between(1, 2)) }
+  expect not earlier.is_same_journey(journey("Kitto", theirs.line(), between(2, 3)))
 }
 
 // Returns all the characters in those of Unicode's general categories.
