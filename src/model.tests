@@ -8,7 +8,7 @@ import ./rides { Status }
 import ./scheme { Scheme }
 import ./spans { Span }
 import ./statement { Period }
-import ./uk_time { date_of, span_text }
+import ./uk_time { date_of }
 
 type Who = ann | bob | cat
 type Few = Int where 0 <= it <= 3
@@ -318,7 +318,17 @@ fn Trip.status(self) -> Status {
   if @is_cancelled { :cancelled } else { :waiting }
 }
 
-fn Slot.typed(self) -> Text { span_text(between(@first(), @after())) }
+// Day 0 is Wednesday 2027-01-06, and no slot begins after day 2.
+fn typed_date(day: Int) -> Text { "2027-01-0{6 + day}" }
+
+fn typed_hour(hour: Int) -> Text { "{(hour % 24).zero_pad(2)}:00" }
+
+fn Slot.typed(self) -> Text {
+  day = @first() / 24
+  weekday = ["Wed", "Thu", "Fri"][day]
+  overnight = if @after() / 24 > day { "+1" } else { "" }
+  "{weekday} {typed_date(day)} {typed_hour(@first())}-{typed_hour(@after())}{overnight}"
+}
 
 // Returns all that a driver should be told about the trip's hours.
 fn Trip.hours_lines(self) -> List<Text> {
@@ -403,7 +413,7 @@ fn Model.statement(self, first: Int, last: Int) -> List<Text> {
       for i, trip in @trips {
         if trip.driver != who or trip.slot.first() != hour or @now < trip.slot.after() { continue }
         figure = trip.real_miles.map(real => real.with_noun("mile")) else "MILES NEEDED"
-        own.push("  Ride {i + 1} on 2027-01-0{6 + hour / 24}, Zennor to Truro: {figure}")
+        own.push("  Ride {i + 1} on {typed_date(hour / 24)}, Zennor to Truro: {figure}")
         miles += trip.real_miles else 0
       }
     }
@@ -416,7 +426,7 @@ fn Model.statement(self, first: Int, last: Int) -> List<Text> {
   for hour in 24 * first..24 * (last + 1) {
     for i, trip in @trips {
       if trip.slot.first() == hour and not trip.is_cancelled and @now < trip.slot.after() {
-        lines.push("NOT OVER YET: ride {i + 1} on 2027-01-0{6 + hour / 24}, Zennor to Truro")
+        lines.push("NOT OVER YET: ride {i + 1} on {typed_date(hour / 24)}, Zennor to Truro")
       }
     }
   }
