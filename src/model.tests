@@ -1,8 +1,9 @@
 // Compares the scheme with a plain model, which thinks in whole hours and calls none of its code.
+// The model comes first. From `take_step` on, each step is run on both, and they're compared.
 import ./drivers { Name, Room }
 import ./examples { at, between, car, request_for, scheme_of, van }
 import ./letters { letter }
-import ./post { News }
+import ./post { Message, News }
 import ./reports { call_list, mileage_statement }
 import ./rides { Status }
 import ./scheme { Scheme }
@@ -124,6 +125,10 @@ fn Model.recent_miles(self, who: Who) -> Int {
 }
 
 fn Model.least_miles_first(self) -> List<Who> { Who.all.sorted_by(who => @recent_miles(who)) }
+
+fn Model.reachable(self) -> List<Who> {
+  Who.all.filter(who => not @volunteers[who].has_broken_outbox)
+}
 
 fn Model.can_be_asked(self, who: Who, trip: Trip) -> Bool {
   volunteer = @volunteers[who]
@@ -434,17 +439,6 @@ fn Model.statement(self, first: Int, last: Int) -> List<Text> {
   lines
 }
 
-// Leaves out the messages to pass on by phone, which come last.
-fn lines_about_rides(printed: Str) -> List<Text> {
-  var lines = List<Text>()
-  for line in printed.lines() {
-    if line.starts_with("Tell ") or line == "No rides need a phone call." { break }
-    if not line.is_empty() { lines.push(line.trim()) }
-  }
-
-  lines
-}
-
 fn take_step(edit scheme: Scheme, step: Step, now: Moment) {
   match step {
     :request(slot, load, estimate) => {
@@ -474,12 +468,103 @@ fn take_step(edit scheme: Scheme, step: Step, now: Moment) {
   }
 }
 
+fn expect_same_statuses(scheme: Scheme, model: Model) {
+  expect scheme.rides.map(ride => ride.status) == model.trips.map(trip => trip.status())
+}
+
+fn expect_same_mileage(scheme: Scheme, model: Model) {
+  mileage = scheme.mileage(date_of(at(model.now)))
+  for who in Who.all { expect mileage[who.name] == model.recent_miles(who) }
+}
+
+fn expect_hours_in_letters(scheme: Scheme, model: Model, written: [Message]) {
+  for message in written {
+    hours = model.trips[message.ride].hours_lines().join("\n")
+    expect letter(scheme, message).contains("\n\n{hours}\nFrom: ")
+  }
+}
+
+// Leaves out the messages to pass on by phone, which come last.
+fn lines_about_rides(printed: Str) -> List<Text> {
+  var lines = List<Text>()
+  for line in printed.lines() {
+    if line.starts_with("Tell ") or line == "No rides need a phone call." { break }
+    if not line.is_empty() { lines.push(line.trim()) }
+  }
+
+  lines
+}
+
+fn expect_same_rides_to_ring_about(scheme: Scheme, model: Model) {
+  printed = lines_about_rides(call_list(scheme, at(model.now)))
+  beginnings = model.call_list()
+  expect printed.size == beginnings.size
+  for i, line in printed { expect line.starts_with(beginnings[i]) }
+}
+
+fn expect_hours_in_tell_entries(scheme: Scheme, model: Model) {
+  calls = call_list(scheme, at(model.now))
+  entries = calls.split_text("\n\n").filter(entry => entry.starts_with("Tell "))
+  by_phone = scheme.post.unsent.filter(message => message.news is not :offer(_))
+  expect entries.size == by_phone.size
+  for i, message in by_phone {
+    hours = model.trips[message.ride].hours_lines().map(line => "  {line}")
+    expect entries[i].lines()[2..].join("\n") == hours.join("\n")
+  }
+}
+
+// The statement is for those days and the ones between.
+fn expect_same_statement(scheme: Scheme, model: Model, first: Int, last: Int) {
+  period = Period { first: date_of(at(24 * first)), last: date_of(at(24 * last)) }
+  statement = mileage_statement(scheme, period, 45, at(model.now))
+
+  // No driver's ride is left off, or is on it twice.
+  for i, trip in model.trips {
+    if trip.driver is not none and first <= trip.slot.first() / 24 <= last {
+      expect statement.lower_ascii().count("ride {i + 1} on ") == 1
+    }
+  }
+
+  expect statement.lines()[1..].join("\n") == model.statement(first, last).join("\n")
+}
+
+// What a letter told its driver about a ride.
+data Told { news: News, hours: Span }
+
+// The latest letter to each driver about each ride, by the ride's index.
+data Outboxes { latest: Map<(Name, Int), Told> = Map() }
+
+fn Outboxes.deliver(edit self, edit scheme: Scheme, written: [Message]) {
+  for message in written {
+    hours = scheme.rides[message.ride].request.hours
+    @latest[(message.driver, message.ride)] = Told { news: message.news, hours }
+  }
+
+  scheme.mark_sent(Set.of(written.map(message => message.number)))
+}
+
 // What a driver who has only read their outbox takes a ride's status to be.
-fn belief(name: Name, latest: News?) -> Status? {
-  match try latest {
+fn Outboxes.belief(self, name: Name, ride: Int) -> Status? {
+  match (try @latest.get((name, ride))).news {
     :offer(deadline) => :offered(name, deadline)
     :booked => :booked(name)
     :declined | :expired | :withdrawn | :cancelled => none
+  }
+}
+
+fn expect_true_beliefs(outboxes: Outboxes, model: Model) {
+  for i, trip in model.trips {
+    for who in model.reachable() {
+      // A driver isn't written to when a ride is archived, so this is its status before then.
+      status = Trip { ..trip, is_archived: false }.status()
+      truth: Status? = if (trip.asked else trip.driver) == who { status } else { none }
+      expect outboxes.belief(who.name, i) == truth
+
+      // Nobody turns up at a ride's old time.
+      if truth is not none {
+        expect outboxes.latest[(who.name, i)].hours == between(trip.slot.first(), trip.slot.after())
+      }
+    }
   }
 }
 
@@ -495,7 +580,7 @@ fn expect_agreement(beginning: Beginning, steps: [Step]) {
     ]),
   }
 
-  var latest = Map<(Name, Int), News>(), hours_told = Map<(Name, Int), Span>()
+  var outboxes = Outboxes {}
   for step in steps {
     is_allowed = model.apply(step)
     model.catch_up()
@@ -504,63 +589,19 @@ fn expect_agreement(beginning: Beginning, steps: [Step]) {
     take_step(edit scheme, step, at(model.now)) catch _ { was_allowed = false }
     scheme.catch_up(at(model.now))
     expect was_allowed == is_allowed
-    expect scheme.rides.map(ride => ride.status) == model.trips.map(trip => trip.status())
+    expect_same_statuses(scheme, model)
+    expect_same_mileage(scheme, model)
 
-    mileage = scheme.mileage(date_of(at(model.now)))
-    for who in Who.all { expect mileage[who.name] == model.recent_miles(who) }
-
-    reachable = Who.all.filter(who => not model.volunteers[who].has_broken_outbox)
+    reachable = model.reachable()
     written = scheme.post.unsent.filter(message => reachable.any(who => who.name == message.driver))
-    for message in written {
-      hours = model.trips[message.ride].hours_lines().join("\n")
-      expect letter(scheme, message).contains("\n\n{hours}\nFrom: ")
+    expect_hours_in_letters(scheme, model, written)
+    outboxes.deliver(edit scheme, written)
+    expect_true_beliefs(outboxes, model)
 
-      latest[(message.driver, message.ride)] = message.news
-      hours_told[(message.driver, message.ride)] = scheme.rides[message.ride].request.hours
-    }
-
-    scheme.mark_sent(Set.of(written.map(message => message.number)))
-
-    calls = call_list(scheme, at(model.now))
-    printed = lines_about_rides(calls)
-    beginnings = model.call_list()
-    expect printed.size == beginnings.size
-    for i, line in printed { expect line.starts_with(beginnings[i]) }
-
-    entries = calls.split_text("\n\n").filter(entry => entry.starts_with("Tell "))
-    by_phone = scheme.post.unsent.filter(message => message.news is not :offer(_))
-    expect entries.size == by_phone.size
-    for i, message in by_phone {
-      hours = model.trips[message.ride].hours_lines().map(line => "  {line}")
-      expect entries[i].lines()[2..].join("\n") == hours.join("\n")
-    }
-
+    expect_same_rides_to_ring_about(scheme, model)
+    expect_hours_in_tell_entries(scheme, model)
     for (first, last) in [(1, 1), (2, 2), (1, 2)] {
-      period = Period { first: date_of(at(24 * first)), last: date_of(at(24 * last)) }
-      statement = mileage_statement(scheme, period, 45, at(model.now))
-
-      // No driver's ride is left off, or is on it twice.
-      for i, trip in model.trips {
-        if trip.driver is not none and first <= trip.slot.first() / 24 <= last {
-          expect statement.lower_ascii().count("ride {i + 1} on ") == 1
-        }
-      }
-
-      expect statement.lines()[1..].join("\n") == model.statement(first, last).join("\n")
-    }
-
-    for i, trip in model.trips {
-      for who in reachable {
-        // A driver isn't written to when a ride is archived, so this is its status before then.
-        status = Trip { ..trip, is_archived: false }.status()
-        truth: Status? = if (trip.asked else trip.driver) == who { status } else { none }
-        expect belief(who.name, latest.get((who.name, i))) == truth
-
-        // Nobody turns up at a ride's old time.
-        if truth is not none {
-          expect hours_told[(who.name, i)] == between(trip.slot.first(), trip.slot.after())
-        }
-      }
+      expect_same_statement(scheme, model, first, last)
     }
   }
 }
