@@ -136,8 +136,7 @@ test "busy or free hours that have all ended are refused, and nothing is recorde
     "free ann 2027-01-03 22:00-08:00+1 --days 3",
   )
 
-  with_scheme(() => {
-    write_file("village/scheme.json", not_over_yet_bytes)
+  with_open_offer(() => {
     expect_no_change(() => expect_refusal(command, "that time has already passed"))
   })
 }
@@ -218,36 +217,44 @@ test "a stray space or full stop doesn't get a journey a second driver" with sce
   })
 }
 
-fn journey_of(passenger: Str, hours: Str) -> Text {
-  "request 2040-02-14 {hours} --passenger '{passenger}' --phone 09 --from Paul --to Truro"
+// Ann is booked for their ride 1, from 10:00 to 11:00. Its phone and its destination aren't those
+// that `request` gives, since neither makes it another journey.
+fn with_booking_for(passenger: Str, scene: fn()) {
+  with_scheme(() => {
+    enter_drivers()
+    _ = output_of(
+      "request 2027-01-08 10:00-11:00 --passenger {passenger} --phone 05 --from Zennor --to Hayle"
+    )
+    _ = output_of("accept 1 ann")
+    scene()
+  })
 }
 
+const already_ride_1 = "that journey is already entered, as ride 1"
+
 test "a name with a dotless i is the same in capitals, when entered or moved" with scenarios {
-  passenger = each("MRS YILMAZ", "MRS YİLMAZ", "Mrs Yilmaz")
-  with_scheme(() => {
-    write_file("village/scheme.json", not_over_yet_bytes)
-    already_entered = "that journey is already entered, as ride 2"
-    expect_refusal(journey_of(passenger, "10:00-11:00"), already_entered)
-    _ = output_of(journey_of(passenger, "11:00-12:00"))
-    expect_refusal("move 7 2040-02-14 10:00-11:00", already_entered)
+  passenger = each("'MRS YILMAZ'", "'MRS YİLMAZ'", "'Mrs Yilmaz'")
+  with_booking_for("'Mrs Yılmaz'", () => {
+    expect_refusal(request(passenger, "2027-01-08 10:00-11:00"), already_ride_1)
+    _ = output_of(request(passenger, "2027-01-08 11:00-12:00"))
+    expect_refusal("move 2 2027-01-08 10:00-11:00", already_ride_1)
   })
 }
 
 test "a name that differs by a vowel sign is another passenger's, when entered or moved"
     with scenarios {
   is_moved = each(false, true)
-  with_scheme(() => {
-    write_file("village/scheme.json", not_over_yet_bytes)
-    if is_moved { _ = output_of(journey_of("कमला", "14:00-15:00")) }
+  with_booking_for("कमल", () => {
+    if is_moved { _ = output_of(request("कमला", "2027-01-08 14:00-15:00")) }
     command = if is_moved {
-      "move 7 2040-02-14 12:00-13:00"
+      "move 2 2027-01-08 10:00-11:00"
     } else {
-      journey_of("कमला", "12:00-13:00")
+      request("कमला", "2027-01-08 10:00-11:00")
     }
 
     expect output_of(command)
-      == "Ride 7, Tue 2040-02-14 12:00-13:00: offered to ann until Tue 2040-02-14 12:00\n"
-    expect_refusal(journey_of("कमल", "12:00-13:00"), "that journey is already entered, as ride 3")
+      == "Ride 2, Fri 2027-01-08 10:00-11:00: offered to bob until Wed 2027-01-06 12:00\n"
+    expect_refusal(request("कमल", "2027-01-08 10:00-11:00"), already_ride_1)
   })
 }
 
@@ -1047,8 +1054,8 @@ test "a ride is on the statement for its UK pickup date, once it's over" with sc
   })
 }
 
-// Ride 1 is over, and the rest are in February 2040. Bob has ride 2 for Mrs Yılmaz and ride 3 for
-// कमल, ride 4 is cancelled, ride 5 has no driver, and ann has ride 6, on the 15th.
+// Ride 1 is over, and the rest are in February 2040. Bob has rides 2 and 3, ride 4 is cancelled,
+// ride 5 has no driver, and ann has ride 6, on the 15th.
 const not_over_yet_bytes: [u8] = embed "samples/not-over-yet.json"
 
 test "a statement ends with its period's rides that aren't over yet" with scenarios {
