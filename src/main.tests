@@ -24,6 +24,18 @@ fn with_scheme(options: Str = "", scene: fn()) {
   })
 }
 
+const scheme_file = "village/scheme.json"
+
+// The scene begins at the same time, with those contents in the scheme's file.
+fn with_saved_scheme(contents: [u8], scene: fn()) {
+  with_scheme(() => {
+    write_file(scheme_file, contents)
+    scene()
+  })
+}
+
+fn saved_scheme() -> Text? { read_file(scheme_file) }
+
 // Runs a command that has to succeed.
 fn output_of(arguments: Str) -> Text {
   ran = run_command(arguments)
@@ -67,11 +79,10 @@ test "drivers are kept, and listed by name" with scenarios {
 }
 
 test "a damaged state is reported and left alone" with scenarios {
-  with_scheme(() => {
-    write_file("village/scheme.json", `{"answer_ti`)
+  with_saved_scheme(`{"answer_ti`, () => {
     ran = run_command("add-driver ann --phone 01 --seats 3")
     expect ran.exit_code == 3 and ran.stderr.contains("scheme.json is damaged")
-    expect read_file("village/scheme.json") == `{"answer_ti`
+    expect saved_scheme() == `{"answer_ti`
   })
 }
 
@@ -517,8 +528,7 @@ const sample_bytes: [u8] = embed "samples/scheme.json"
 fn sample_scheme() -> Str { sample_bytes.utf8() else panic("the sample is text") }
 
 test "a scheme that the first version saved is still read" with scenarios {
-  with_scheme(() => {
-    write_file("village/scheme.json", sample_scheme())
+  with_saved_scheme(sample_scheme(), () => {
     expect output_of("sheet 2027-01-05").contains("ann (01)")
     expect output_of("sheet 2027-01-08") == """
       Day sheet for Friday 2027-01-08
@@ -548,8 +558,7 @@ test "a scheme that the first version saved is still read" with scenarios {
 }
 
 test "of all the kinds of letter, only a booking names a passenger" with scenarios {
-  with_scheme(() => {
-    write_file("village/scheme.json", sample_scheme())
+  with_saved_scheme(sample_scheme(), () => {
     _ = output_of("expire")
 
     // Passengers' numbers are 071 to 075.
@@ -589,13 +598,12 @@ table Damage          | good: Str             | bad: Str              | complain
 }
 
 fn expect_damage(good: Str, bad: Str, complaint: Str) {
-  with_scheme(() => {
-    expect sample_scheme().count(good) == 1
-    damaged = sample_scheme().replace(good, bad)
-    write_file("village/scheme.json", damaged)
+  expect sample_scheme().count(good) == 1
+  damaged = sample_scheme().replace(good, bad)
+  with_saved_scheme(damaged, () => {
     ran = run_command("calls")
     expect ran.exit_code == 3 and ran.stderr.contains(complaint)
-    expect read_file("village/scheme.json") == damaged
+    expect saved_scheme() == damaged
     expect outbox("ann").is_empty() and outbox("bob").is_empty()
   })
 }
@@ -631,13 +639,11 @@ test "whatever a saved number is, a command works or reports damage" with scenar
   end = sample.skip(start, ascii_set("0123456789"))
   number = each(-1, 0, 255, 1_000_000_000_000, Int.max_value() - 1, Int.max_value())
   edited = "{sample[..start]}{number}{sample[end..]}"
-  with_scheme(() => {
-    write_file("village/scheme.json", edited)
-
+  with_saved_scheme(edited, () => {
     // This makes one message as it catches up, and then another.
     ran = run_command("cancel 2")
     if ran.stderr.contains("scheme.json is damaged") {
-      expect ran.exit_code == 3 and read_file("village/scheme.json") == edited
+      expect ran.exit_code == 3 and saved_scheme() == edited
     } else {
       expect (ran.exit_code, ran.stdout) == (0, "Ride 2, Fri 2027-01-08 10:00-11:00: cancelled\n")
       _ = output_of("calls")
@@ -810,8 +816,7 @@ const before_moves_bytes: [u8] = embed "samples/before-moves.json"
 
 test "an older scheme's rides can be moved, and the day sheet goes by their new hours"
     with scenarios {
-  with_scheme(() => {
-    write_file("village/scheme.json", before_moves_bytes)
+  with_saved_scheme(before_moves_bytes, () => {
     expect output_of("move 1 2040-02-16 14:00-16:00")
       == "Ride 1, Thu 2040-02-16 14:00-16:00: booked with bob (02)\n"
     expect output_of("move 1 2040-02-16 15:00-17:00")
@@ -835,14 +840,13 @@ test "an older scheme's rides can be moved, and the day sheet goes by their new 
 }
 
 fn expect_no_change(scene: fn()) {
-  before = (read_file("village/scheme.json"), outbox("ann"), outbox("bob"))
+  before = (saved_scheme(), outbox("ann"), outbox("bob"))
   scene()
-  expect (read_file("village/scheme.json"), outbox("ann"), outbox("bob")) == before
+  expect (saved_scheme(), outbox("ann"), outbox("bob")) == before
 }
 
 test "a move that's refused or badly written changes nothing" with scenarios {
-  with_scheme(() => {
-    write_file("village/scheme.json", before_moves_bytes)
+  with_saved_scheme(before_moves_bytes, () => {
     _ = output_of(request("'MRS. JAGO'", "2040-02-15 10:00-11:00"))
     expect_no_change(() => {
       expect_refusal("move 6 2040-02-16 10:00-11:00", "there is no ride 6")
@@ -967,8 +971,7 @@ test "a ride that was only over by a wrong clock moves with its driver and its r
 const wrong_clock_bytes: [u8] = embed "samples/wrong-clock.json"
 
 test "of two archived rides, only the past one is over" with scenarios {
-  with_scheme(() => {
-    write_file("village/scheme.json", wrong_clock_bytes)
+  with_saved_scheme(wrong_clock_bytes, () => {
     expect_refusal(
       "change-driver ann --wheelchairs 0",
       "ann is booked for ride 1, and has to decline it first",
@@ -984,8 +987,7 @@ test "of two archived rides, only the past one is over" with scenarios {
 const no_ride_miles_bytes: [u8] = embed "samples/no-ride-miles.json"
 
 test "an older scheme's rides get miles, which share the work and are paid" with scenarios {
-  with_scheme(() => {
-    write_file("village/scheme.json", no_ride_miles_bytes)
+  with_saved_scheme(no_ride_miles_bytes, () => {
     expect output_of(request("'Mrs Jago'", "2040-02-14 10:00-11:00", "--miles 40"))
       == "Ride 4, Tue 2040-02-14 10:00-11:00: offered to ann until Tue 2040-02-14 10:00\n"
     expect output_of(request("'Mrs Jago'", "2040-02-14 12:00-13:00", "--miles 10"))
@@ -1014,8 +1016,7 @@ test "an older scheme's rides get miles, which share the work and are paid" with
 }
 
 test "a statement's dates are in order, and its rate is 0 to 1000 pence" with scenarios {
-  with_scheme(() => {
-    write_file("village/scheme.json", no_ride_miles_bytes)
+  with_saved_scheme(no_ride_miles_bytes, () => {
     _ = output_of("drove 1 1")
     _ = output_of("drove 2 65535")
     expect output_of("statement 0000-01-01 9999-12-31 --pence 1000") == """
@@ -1059,8 +1060,7 @@ test "a ride is on the statement for its UK pickup date, once it's over" with sc
 const not_over_yet_bytes: [u8] = embed "samples/not-over-yet.json"
 
 test "a statement ends with its period's rides that aren't over yet" with scenarios {
-  with_scheme(() => {
-    write_file("village/scheme.json", not_over_yet_bytes)
+  with_saved_scheme(not_over_yet_bytes, () => {
     expect output_of("statement 2026-02-01 2040-02-14") == """
       Mileage from 2026-02-01 to 2040-02-14, at 45p a mile
       ann: 22 miles, £9.90
@@ -1315,8 +1315,7 @@ test "a driver whose outbox is broken is on the call list when their ride moves"
 
 test "a driver who is rung about a moved ride is given its new hours and its old ones"
     with scenarios {
-  with_scheme(() => {
-    write_file("village/scheme.json", before_moves_bytes)
+  with_saved_scheme(before_moves_bytes, () => {
     main_host().run_function(() => io.make_folders("village/outbox"))
     write_file("village/outbox/bob", "in the way")
     moved = run_command("move 1 2040-02-16 14:00-16:00")
