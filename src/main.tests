@@ -1284,13 +1284,15 @@ test "whatever fails, a booking moves with all its letters or not at all" with s
   with_booking_and_offer(() => check_all_or_nothing(move_onto_ride_2, reads: ["sheet 2027-01-08"]))
 }
 
-test "of a move and an acceptance that race for a driver's hours, only one wins" with scenarios {
+test "a move and an acceptance that race for a driver's hours act as if in turn" with scenarios {
   with_booking_and_offer(() => {
-    rivals: List<Text> = [move_onto_ride_2, "accept 2 ann"]
-    if each(true, false) {
-      return check_concurrent(rivals[0], rivals[1], reads: ["sheet 2027-01-08"])
-    }
+    check_concurrent(move_onto_ride_2, "accept 2 ann", reads: ["sheet 2027-01-08"])
+  })
+}
 
+test "of a move and an acceptance that race for a driver's hours, only one wins" with scenarios {
+  rivals: List<Text> = [move_onto_ride_2, "accept 2 ann"]
+  with_booking_and_offer(() => {
     racers = each(rivals, rivals.reversed()).map(words => start_command(words))
     exit_codes = racers.map(racer => racer.wait_for_exit(1m))
     expect exit_codes.has(0) and exit_codes.has(1)
@@ -1382,16 +1384,20 @@ test "real miles that race with another command are entered before it or after" 
   with_driven_ride(() => check_concurrent("drove 1 22", rival, reads: [january_statement]))
 }
 
+const morning_ride = request("Jago", "2027-01-08 10:00-11:00", "--miles 40")
+const afternoon_ride = request("Kerra", "2027-01-08 14:00-15:00", "--miles 40")
+
+test "two rides that are entered at once are offered as if in turn" with scenarios {
+  with_scheme(() => {
+    enter_drivers()
+    check_concurrent(morning_ride, afternoon_ride, reads: ["sheet 2027-01-08"])
+  })
+}
+
 test "two rides that are entered at once go to different drivers" with scenarios {
   with_scheme(() => {
     enter_drivers()
-    first = request("Jago", "2027-01-08 10:00-11:00", "--miles 40")
-    second = request("Kerra", "2027-01-08 14:00-15:00", "--miles 40")
-    if each(true, false) {
-      return check_concurrent(first, second, reads: ["sheet 2027-01-08"])
-    }
-
-    racers = [first, second].map(words => start_command(words))
+    racers = [morning_ride, afternoon_ride].map(words => start_command(words))
     expect racers.map(racer => racer.wait_for_exit(1m)) == [0, 0]
     expect listed_mileage() == "40 40"
   })
