@@ -10,11 +10,6 @@ fn on_empty_machine(scene: fn()) {
   scenarios.run(main, autostart: false, settings: ["RIDES_DIR=village"], scene)
 }
 
-// `move_clock` drops any fraction of a millisecond, which would leave the clock just short.
-fn move_clock_to(moment: Str) {
-  move_clock((time.parse(moment) else panic("it's a valid time")) - Clock.now() + 1ms)
-}
-
 // The scene begins at 08:00 on Wednesday 2027-01-06.
 fn with_scheme(options: Str = "", scene: fn()) {
   on_empty_machine(() => {
@@ -34,7 +29,34 @@ fn with_saved_scheme(contents: [u8], scene: fn()) {
   })
 }
 
-fn saved_scheme() -> Text? { read_file(scheme_file) }
+fn enter_drivers() {
+  _ = output_of("add-driver ann --phone 01 --seats 3")
+  _ = output_of("add-driver bob --phone 02 --seats 3")
+  _ = output_of("free ann 2027-01-08 09:00-17:00")
+  _ = output_of("free bob 2027-01-08 09:00-17:00")
+}
+
+// Ride 1 is on offer to ann until 12:00, and bob is next in line.
+fn with_open_offer(scene: fn()) {
+  with_scheme(() => {
+    enter_drivers()
+    expect output_of(request("Jago", "2027-01-08 14:00-15:00"))
+      == "Ride 1, Fri 2027-01-08 14:00-15:00: offered to ann until Wed 2027-01-06 12:00\n"
+    scene()
+  })
+}
+
+// `move_clock` drops any fraction of a millisecond, which would leave the clock just short.
+fn move_clock_to(moment: Str) {
+  move_clock((time.parse(moment) else panic("it's a valid time")) - Clock.now() + 1ms)
+}
+
+// Runs one command with the clock a year ahead, and then puts the clock right.
+fn run_with_wrong_clock(arguments: Str) {
+  move_clock(24h * 365)
+  _ = output_of(arguments)
+  move_clock(24h * -365)
+}
 
 // Runs a command that has to succeed.
 fn output_of(arguments: Str) -> Text {
@@ -50,6 +72,35 @@ fn expect_refusal(arguments: Str, message: Str) {
 fn expect_bad_usage(arguments: Str, words: Str) {
   ran = run_command(arguments)
   expect ran.exit_code == 2 and ran.stderr.contains(words)
+}
+
+fn expect_no_change(scene: fn()) {
+  before = (saved_scheme(), outbox("ann"), outbox("bob"))
+  scene()
+  expect (saved_scheme(), outbox("ann"), outbox("bob")) == before
+}
+
+fn request(passenger: Str, date_and_hours: Str, options: Str = "") -> Text {
+  "request {date_and_hours} --passenger {passenger} --phone 07 --from Zennor --to Truro {options}"
+}
+
+const january_statement = "statement 2027-01-01 2027-01-31"
+
+fn saved_scheme() -> Text? { read_file(scheme_file) }
+
+// Returns the last column of the list of drivers.
+fn listed_mileage() -> Text {
+  output_of("drivers").lines()[1..].filter_map(line => line.words().last()).join(" ")
+}
+
+fn outbox(driver: Str) -> List<Text> {
+  main_host().run_function(() => {
+    io.list_names("village/outbox/{driver}") catch io.Error { reason: :missing, .. } { [] }
+  })
+}
+
+fn letter_to(driver: Str, name: Str) -> Text {
+  read_file("village/outbox/{driver}/{name}.txt") else panic("that letter was written")
 }
 
 test "a scheme is set up once, and on purpose" with scenarios {
@@ -183,10 +234,6 @@ test "a driver's mileage and vehicle can be corrected" with scenarios {
   })
 }
 
-fn request(passenger: Str, date_and_hours: Str, options: Str = "") -> Text {
-  "request {date_and_hours} --passenger {passenger} --phone 07 --from Zennor --to Truro {options}"
-}
-
 test "the day sheet has that day's rides, in order of pickup" with scenarios {
   with_scheme(() => {
     expect output_of("sheet") == "There are no rides on Wednesday 2027-01-06.\n"
@@ -269,23 +316,6 @@ test "a name that differs by a vowel sign is another passenger's, when entered o
   })
 }
 
-fn enter_drivers() {
-  _ = output_of("add-driver ann --phone 01 --seats 3")
-  _ = output_of("add-driver bob --phone 02 --seats 3")
-  _ = output_of("free ann 2027-01-08 09:00-17:00")
-  _ = output_of("free bob 2027-01-08 09:00-17:00")
-}
-
-// Ride 1 is on offer to ann until 12:00, and bob is next in line.
-fn with_open_offer(scene: fn()) {
-  with_scheme(() => {
-    enter_drivers()
-    expect output_of(request("Jago", "2027-01-08 14:00-15:00"))
-      == "Ride 1, Fri 2027-01-08 14:00-15:00: offered to ann until Wed 2027-01-06 12:00\n"
-    scene()
-  })
-}
-
 test "any command moves an overdue offer on, even one that is refused" with scenarios {
   command = each("expire", "drivers", "sheet", "driver nobody")
   with_open_offer(() => {
@@ -319,11 +349,6 @@ test "miles stop counting against a driver at the UK's midnight, 28 days on" wit
     to_ring = output_of("calls").lines().filter(line => line.contains("Try"))
     expect to_ring.map(line => line.words().get(1)) == [first, second]
   })
-}
-
-// Returns the last column of the list of drivers.
-fn listed_mileage() -> Text {
-  output_of("drivers").lines()[1..].filter_map(line => line.words().last()).join(" ")
 }
 
 test "a ride's miles count for whoever holds it, and stop as soon as they lose it" with scenarios {
@@ -436,12 +461,6 @@ test "a ride that is refused or given back goes to the next driver at once" with
   })
 }
 
-fn outbox(driver: Str) -> List<Text> {
-  main_host().run_function(() => {
-    io.list_names("village/outbox/{driver}") catch io.Error { reason: :missing, .. } { [] }
-  })
-}
-
 test "each driver's outbox tells them what happened, once" with scenarios {
   with_open_offer(() => {
     expect read_file("village/outbox/ann/00000001-ride-1-offer.txt") == """
@@ -464,10 +483,6 @@ test "each driver's outbox tells them what happened, once" with scenarios {
     expect read_file("village/outbox/bob/00000004-ride-1-booked.txt") is some(letter)
       and letter.contains("Jago (07)")
   })
-}
-
-fn letter_to(driver: Str, name: Str) -> Text {
-  read_file("village/outbox/{driver}/{name}.txt") else panic("that letter was written")
 }
 
 test "offers and bookings give the latest estimate, and other letters don't" with scenarios {
@@ -713,13 +728,6 @@ test "a ride that's over can't be given back, or to another driver" with scenari
   })
 }
 
-// Runs one command with the clock a year ahead, and then puts the clock right.
-fn run_with_wrong_clock(arguments: Str) {
-  move_clock(24h * 365)
-  _ = output_of(arguments)
-  move_clock(24h * -365)
-}
-
 test "a booking is still to come once a wrong clock has been put right" with scenarios {
   with_open_offer(() => {
     _ = output_of("accept 1 ann")
@@ -837,12 +845,6 @@ test "an older scheme's rides can be moved, and the day sheet goes by their new 
       """
     expect output_of("sheet 2040-02-14") == "There are no rides on Tuesday 2040-02-14.\n"
   })
-}
-
-fn expect_no_change(scene: fn()) {
-  before = (saved_scheme(), outbox("ann"), outbox("bob"))
-  scene()
-  expect (saved_scheme(), outbox("ann"), outbox("bob")) == before
 }
 
 test "a move that's refused or badly written changes nothing" with scenarios {
@@ -1372,8 +1374,6 @@ fn with_driven_ride(scene: fn()) {
     scene()
   })
 }
-
-const january_statement = "statement 2027-01-01 2027-01-31"
 
 test "whatever fails, real miles are kept completely or not at all" with scenarios {
   with_driven_ride(() => check_all_or_nothing("drove 1 22", reads: [january_statement]))
