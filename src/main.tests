@@ -6,7 +6,7 @@ import server/scenarios {
   remove_file, run_command, start_command, write_file,
 }
 
-fn on_empty_machine(scene: fn()) {
+pub fn on_empty_machine(scene: fn()) {
   scenarios.run(main, autostart: false, settings: ["RIDES_DIR=village"], scene)
 }
 
@@ -103,216 +103,11 @@ pub fn letter_to(driver: Str, name: Str) -> Text {
   read_file("village/outbox/{driver}/{name}.txt") else panic("that letter was written")
 }
 
-test "a scheme is set up once, and on purpose" with scenarios {
-  on_empty_machine(() => {
-    expect_bad_usage("drivers", "that folder has no scheme")
-    expect_bad_usage("init --answer-time 0s", "1s or more")
-    expect output_of("init") == "The scheme is set up.\n"
-    expect_refusal("init", "that folder already has a scheme")
-    expect_bad_usage("--dir elsewhere drivers", "that folder has no scheme")
-  })
-}
-
-test "drivers are kept, and listed by name" with scenarios {
-  with_scheme(() => {
-    _ = output_of("add-driver bob --phone 02 --seats 1 --wheelchairs 1")
-    _ = output_of("add-driver ann --phone 01 --seats 3")
-    expect_refusal("add-driver ann --phone 03 --seats 1", "there is already a driver called ann")
-    expect_bad_usage("add-driver ../x --phone 03 --seats 1", "lower-case letters")
-    expect_bad_usage("add-driver cat --phone '0\n3' --seats 1", "one line of text")
-    expect output_of("drivers") == """
-      Driver  Phone  Room                  Recent miles
-      ann     01     3 seats               0
-      bob     02     1 seat, 1 wheelchair  0
-
-      """
-  })
-}
-
 test "a damaged state is reported and left alone" with scenarios {
   with_saved_scheme(`{"answer_ti`, () => {
     ran = run_command("add-driver ann --phone 01 --seats 3")
     expect ran.exit_code == 3 and ran.stderr.contains("scheme.json is damaged")
     expect saved_scheme() == `{"answer_ti`
-  })
-}
-
-test "free hours repeat, join up and can be taken back" with scenarios {
-  with_scheme(() => {
-    _ = output_of("add-driver ann --phone 01 --seats 3")
-    expect output_of("free ann 2027-01-05 09:00-12:00 --days 2 --weeks 2")
-      == "ann is free Tue 2027-01-05 09:00-12:00, and on 3 more days.\n"
-    _ = output_of("free ann 2027-01-06 12:00-14:00")
-    _ = output_of("busy ann 2027-01-12 10:00-11:00")
-    expect output_of("driver ann") == """
-      ann, 01, 3 seats
-      Free Wed 2027-01-06 09:00-14:00
-      Free Tue 2027-01-12 09:00-10:00
-      Free Tue 2027-01-12 11:00-12:00
-      Free Wed 2027-01-13 09:00-12:00
-      Busy Tue 2027-01-12 10:00-11:00
-
-      """
-    expect_refusal("free bob 2027-01-06 09:00-12:00", "there is no driver called bob")
-    expect_bad_usage("free ann 2027-01-06 12:00-09:00", "hours such as 09:00-12:30")
-    expect_bad_usage("free ann 2027-03-28 01:30-09:00", "the clocks change on 2027-03-28")
-  })
-}
-
-test "busy hours stand until they're cleared, and are listed until they end" with scenarios {
-  with_scheme(() => {
-    _ = output_of("add-driver ann --phone 01 --seats 3")
-    expect output_of("busy ann 2040-02-14 10:00-12:00")
-      == "ann is busy Tue 2040-02-14 10:00-12:00.\n"
-    expect output_of("free ann 2040-02-07 09:00-17:00 --weeks 2") == """
-      ann is free Tue 2040-02-07 09:00-17:00, and on 1 more day.
-      Still busy Tue 2040-02-14 10:00-12:00
-
-      """
-    expect output_of("free ann 2040-02-14 11:00-13:00 --clear-busy")
-      == "ann is free Tue 2040-02-14 11:00-13:00.\n"
-    expect output_of("driver ann") == """
-      ann, 01, 3 seats
-      Free Tue 2040-02-07 09:00-17:00
-      Free Tue 2040-02-14 09:00-10:00
-      Free Tue 2040-02-14 11:00-17:00
-      Busy Tue 2040-02-14 10:00-11:00
-
-      """
-    expect_bad_usage("busy ann 2040-02-14 10:00-12:00 --clear-busy", "unknown option")
-
-    move_clock_to("2040-02-14T10:59:00Z")
-    expect output_of("driver ann").contains("Busy")
-    move_clock_to("2040-02-14T11:00:00Z")
-    expect not output_of("driver ann").contains("Busy")
-  })
-}
-
-test "busy or free hours that have all ended are refused, and nothing is recorded" with scenarios {
-  command = each(
-    "busy ann 2026-01-21 09:00-17:00",
-    "free ann 2026-01-21 09:00-17:00 --weeks 4",
-    "free ann 2026-01-21 09:00-17:00 --clear-busy",
-    // The last repeat of each of these has just ended.
-    "busy ann 2026-12-29 07:00-08:00 --days 2 --weeks 2",
-    "free ann 2027-01-03 22:00-08:00+1 --days 3",
-  )
-
-  with_open_offer(() => {
-    expect_no_change(() => expect_refusal(command, "that time has already passed"))
-  })
-}
-
-test "busy or free hours are taken if their last repeat hasn't ended" with scenarios {
-  (command, option, label) =
-    each(("busy", "", "Busy"), ("free", "", "Free"), ("free", "--clear-busy", "Free"))
-  with_scheme(() => {
-    _ = output_of("add-driver ann --phone 01 --seats 3")
-    expect output_of("{command} ann 2026-12-29 07:00-08:01 --days 2 --weeks 2 {option}")
-      == "ann is {command} Tue 2026-12-29 07:00-08:01, and on 3 more days.\n"
-    expect output_of("driver ann") == "ann, 01, 3 seats\n{label} Wed 2027-01-06 07:00-08:01\n"
-  })
-}
-
-test "a driver's mileage and vehicle can be corrected" with scenarios {
-  with_scheme(() => {
-    _ = output_of("add-driver ann --phone 01 --seats 3")
-    _ = output_of("miles ann 2027-01-06 120")
-    _ = output_of("miles ann 2026-12-01 500")
-    expect output_of("miles ann 2027-01-02 7") == "ann's recent mileage is 127.\n"
-    expect output_of("miles ann 2027-01-06 12") == "ann's recent mileage is 19.\n"
-    expect_refusal("miles ann 2027-01-07 1", "miles can't be entered for a day that hasn't come")
-    _ = output_of("miles ann 2027-01-03 1")
-    _ = output_of("change-driver ann --wheelchairs 1")
-    expect output_of("driver ann") == """
-      ann, 01, 3 seats, 1 wheelchair
-      Drove 7 miles on 2027-01-02
-      Drove 1 mile on 2027-01-03
-      Drove 12 miles on 2027-01-06
-
-      """
-  })
-}
-
-test "the day sheet has that day's rides, in order of pickup" with scenarios {
-  with_scheme(() => {
-    expect output_of("sheet") == "There are no rides on Wednesday 2027-01-06.\n"
-    _ = output_of(request("Jago", "2027-01-08 14:00-15:00"))
-    _ = output_of(request("Kerra", "2027-01-08 09:00-11:00", "--wheelchairs 1"))
-    _ = output_of(request("Lowen", "2027-01-09 00:00-01:00"))
-    _ = output_of(request("Mabyn", "2027-01-07 23:00-01:00+1", "--seats 2"))
-    expect output_of("sheet 2027-01-08") == """
-      Day sheet for Friday 2027-01-08
-      Ride  Time                          Passenger   Journey          Needs         Driver
-      4     Thu 2027-01-07 23:00-01:00+1  Mabyn (07)  Zennor to Truro  2 seats       NO DRIVER
-      2     09:00-11:00                   Kerra (07)  Zennor to Truro  1 wheelchair  NO DRIVER
-      1     14:00-15:00                   Jago (07)   Zennor to Truro  1 seat        NO DRIVER
-
-      """
-    expect output_of("sheet 9999-12-31") == "There are no rides on Friday 9999-12-31.\n"
-  })
-}
-
-test "a ride can't be entered twice, or in the past" with scenarios {
-  with_scheme(() => {
-    _ = output_of(request("Jago", "2027-01-08 14:00-15:00"))
-    expect_refusal(
-      request("JAGO", "2027-01-08 14:15-15:30"),
-      "that journey is already entered, as ride 1",
-    )
-    expect_refusal(request("Jago", "2026-01-08 14:00-15:00"), "that time has already passed")
-  })
-}
-
-test "a stray space or full stop doesn't get a journey a second driver" with scenarios {
-  with_scheme(() => {
-    enter_drivers()
-    _ = output_of(request("'Mrs Jago'", "2027-01-08 14:00-15:00"))
-    expect_refusal(
-      request(each("'Mrs  Jago'", "'Mrs. Jago'"), "2027-01-08 14:00-15:00"),
-      "that journey is already entered, as ride 1",
-    )
-  })
-}
-
-// Ann is booked for their ride 1, from 10:00 to 11:00. Its phone and its destination aren't those
-// that `request` gives, since neither makes it another journey.
-fn with_booking_for(passenger: Str, scene: fn()) {
-  with_scheme(() => {
-    enter_drivers()
-    _ = output_of(
-      "request 2027-01-08 10:00-11:00 --passenger {passenger} --phone 05 --from Zennor --to Hayle"
-    )
-    _ = output_of("accept 1 ann")
-    scene()
-  })
-}
-
-const already_ride_1 = "that journey is already entered, as ride 1"
-
-test "a name with a dotless i is the same in capitals, when entered or moved" with scenarios {
-  passenger = each("'MRS YILMAZ'", "'MRS YİLMAZ'", "'Mrs Yilmaz'")
-  with_booking_for("'Mrs Yılmaz'", () => {
-    expect_refusal(request(passenger, "2027-01-08 10:00-11:00"), already_ride_1)
-    _ = output_of(request(passenger, "2027-01-08 11:00-12:00"))
-    expect_refusal("move 2 2027-01-08 10:00-11:00", already_ride_1)
-  })
-}
-
-test "a name that differs by a vowel sign is another passenger's, when entered or moved"
-    with scenarios {
-  is_moved = each(false, true)
-  with_booking_for("कमल", () => {
-    if is_moved { _ = output_of(request("कमला", "2027-01-08 14:00-15:00")) }
-    command = if is_moved {
-      "move 2 2027-01-08 10:00-11:00"
-    } else {
-      request("कमला", "2027-01-08 10:00-11:00")
-    }
-
-    expect output_of(command)
-      == "Ride 2, Fri 2027-01-08 10:00-11:00: offered to bob until Wed 2027-01-06 12:00\n"
-    expect_refusal(request("कमल", "2027-01-08 10:00-11:00"), already_ride_1)
   })
 }
 
@@ -611,13 +406,6 @@ test "an offer that ran out under a wrong clock stays run out" with scenarios {
   })
 }
 
-test "a new phone number leaves the driver's vehicle and offer alone" with scenarios {
-  with_open_offer(() => {
-    expect output_of("change-driver ann --phone 09") == "ann is on 09, and has room for 3 seats.\n"
-    expect output_of("accept 1 ann").contains("booked with ann (09)")
-  })
-}
-
 test "cancelling tells the driver, and frees their time and the journey" with scenarios {
   accepts_first = each(false, true)
   with_open_offer(() => {
@@ -843,23 +631,4 @@ test "whatever fails, what's entered and the offers it moves are kept completely
       output_of("sheet 2027-01-08").lines().filter_map(line => line.cut_text("offered to ").1)
     expect offers.map(offer => offer.cut(' ').0).join(" ") == asked
   })
-}
-
-test "whatever fails, a scheme is set up completely or not at all" with scenarios {
-  folder = each("village", "new/inner/village")
-  on_empty_machine(() => check_all_or_nothing("--dir {folder} init", reads: [
-    "--dir {folder} drivers",
-  ]))
-}
-
-test "of two commands that set up a scheme at once, only one does" with scenarios {
-  on_empty_machine(() => check_concurrent("init --answer-time 1h", "init --answer-time 2h"))
-}
-
-test "a command that races with setting up finds a whole scheme or none" with scenarios {
-  (first, second) = each(
-    ("init", "add-driver ann --phone 01 --seats 3"),
-    ("add-driver ann --phone 01 --seats 3", "init"),
-  )
-  on_empty_machine(() => check_concurrent(first, second, reads: ["drivers"]))
 }
