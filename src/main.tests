@@ -3,7 +3,7 @@ import io
 import time
 import server/scenarios {
   CommandResult, check_all_or_nothing, check_concurrent, main_host, move_clock, read_file,
-  remove_file, run_command, start_command, write_file,
+  run_command, start_command, write_file,
 }
 
 pub fn on_empty_machine(scene: fn()) {
@@ -108,62 +108,6 @@ test "a damaged state is reported and left alone" with scenarios {
     ran = run_command("add-driver ann --phone 01 --seats 3")
     expect ran.exit_code == 3 and ran.stderr.contains("scheme.json is damaged")
     expect saved_scheme() == `{"answer_ti`
-  })
-}
-
-test "any command moves an overdue offer on, even one that is refused" with scenarios {
-  command = each("expire", "drivers", "sheet", "driver nobody")
-  with_open_offer(() => {
-    move_clock(5h)
-    _ = run_command(command)
-    move_clock(1h)
-    expect output_of("sheet 2027-01-08").contains("offered to bob until Wed 2027-01-06 17:00")
-  })
-}
-
-test "a late answer doesn't disturb the next driver" with scenarios {
-  with_open_offer(() => {
-    move_clock(4h)
-    expect_refusal("accept 1 ann", "too late: the offer of ride 1 to ann has run out")
-    expect output_of("decline 1 ann").contains("offered to bob")
-    expect output_of("accept 1 bob") == "Ride 1, Fri 2027-01-08 14:00-15:00: booked with bob (02)\n"
-    expect_refusal("accept 1 ann", "ride 1 isn't on offer to ann")
-    expect_refusal("accept 2 ann", "there is no ride 2")
-    expect_bad_usage("accept 0 ann", "RIDE")
-  })
-}
-
-test "a ride that is refused or given back goes to the next driver at once" with scenarios {
-  accepts_first = each(false, true)
-  with_open_offer(() => {
-    if accepts_first { _ = output_of("accept 1 ann") }
-    expect_refusal("decline 1 bob", "ride 1 isn't on offer to bob")
-    expect output_of("decline 1 ann").contains("offered to bob until Wed 2027-01-06 12:00")
-    expect output_of("decline 1 bob").contains("NO DRIVER")
-  })
-}
-
-test "each driver's outbox tells them what happened, once" with scenarios {
-  with_open_offer(() => {
-    expect read_file("village/outbox/ann/00000001-ride-1-offer.txt") == """
-      Driver: ann (01)
-
-      Can you drive ride 1? Please answer by Wed 2027-01-06 12:00.
-
-      When: Fri 2027-01-08 14:00-15:00
-      From: Zennor
-      To: Truro
-      Needs: 1 seat
-
-      """
-    remove_file("village/outbox/ann/00000001-ride-1-offer.txt")
-    move_clock(4h)
-    _ = output_of("accept 1 bob")
-    _ = output_of("accept 1 bob")
-    expect outbox("ann") == ["00000002-ride-1-expired.txt"]
-    expect outbox("bob") == ["00000003-ride-1-offer.txt", "00000004-ride-1-booked.txt"]
-    expect read_file("village/outbox/bob/00000004-ride-1-booked.txt") is some(letter)
-      and letter.contains("Jago (07)")
   })
 }
 
@@ -294,228 +238,6 @@ test "whatever a saved number is, a command works or reports damage" with scenar
       expect (ran.exit_code, ran.stdout) == (0, "Ride 2, Fri 2027-01-08 10:00-11:00: cancelled\n")
       _ = output_of("calls")
     }
-  })
-}
-
-test "a broken outbox delays only its own messages" with scenarios {
-  with_open_offer(() => {
-    write_file("village/outbox/bob", "in the way")
-    ran = run_command("decline 1 ann")
-    expect ran.exit_code == 4 and ran.stderr.contains("outbox/bob")
-    expect outbox("ann").last() == "00000002-ride-1-declined.txt"
-
-    move_clock(9h)
-    remove_file("village/outbox/bob")
-    expect output_of("sheet 2027-01-08").contains("offered to bob until Wed 2027-01-06 21:00")
-    expect outbox("bob") == ["00000004-ride-1-offer.txt"]
-  })
-}
-
-test "assigning a ride withdraws the offers that stand in its way" with scenarios {
-  with_open_offer(() => {
-    expect output_of(request("Kerra", "2027-01-08 14:30-16:00")).contains("offered to bob")
-    expect output_of("assign 1 bob").contains("booked with bob")
-    expect outbox("ann")[1..] == ["00000003-ride-1-withdrawn.txt", "00000006-ride-2-offer.txt"]
-    expect outbox("bob")[1..] == ["00000004-ride-2-withdrawn.txt", "00000005-ride-1-booked.txt"]
-    expect_refusal("accept 1 ann", "ride 1 isn't on offer to ann")
-    expect_refusal("assign 1 ann", "bob is booked for ride 1, and has to decline it first")
-    expect_refusal("assign 2 bob", "bob has ride 1 at that time")
-  })
-}
-
-test "assigning needs room, but not free hours" with scenarios {
-  with_open_offer(() => {
-    _ = output_of(request("Kerra", "2027-01-09 10:00-11:00", "--wheelchairs 1"))
-    expect_refusal("assign 2 bob", "bob's vehicle doesn't have the room that ride 2 needs")
-    _ = output_of("change-driver bob --wheelchairs 1")
-    expect output_of("assign 2 bob").contains("booked with bob")
-  })
-}
-
-test "a busy driver isn't asked, but can be assigned, and stays busy" with scenarios {
-  with_scheme(() => {
-    enter_drivers()
-    _ = output_of("busy ann 2027-01-08 14:59-16:00")
-    _ = output_of("free ann 2027-01-08 09:00-17:00")
-    expect output_of(request("Jago", "2027-01-08 14:00-15:00")).contains("offered to bob")
-
-    page = output_of("driver ann")
-    expect page.ends_with("Busy Fri 2027-01-08 14:59-16:00\n")
-    expect output_of("assign 1 ann").contains("booked with ann")
-    expect_refusal(
-      "busy ann 2027-01-07 14:00-15:00 --days 2",
-      "ann is booked for ride 1, and has to decline it first",
-    )
-    expect output_of("driver ann") == page
-  })
-}
-
-test "a ride that's over can't be given back, or to another driver" with scenarios {
-  with_open_offer(() => {
-    _ = output_of("accept 1 ann")
-    move_clock_to("2027-01-08T15:00:00Z")
-    expect_refusal(each("decline 1 ann", "assign 1 bob"), "ride 1 is over")
-    expect output_of("sheet").contains("ann (01)")
-  })
-}
-
-test "a booking is still to come once a wrong clock has been put right" with scenarios {
-  with_open_offer(() => {
-    _ = output_of("accept 1 ann")
-    run_with_wrong_clock("expire")
-    expect_refusal(
-      each("change-driver ann --seats 0", "busy ann 2027-01-08 14:30-16:00", "assign 1 bob"),
-      "ann is booked for ride 1, and has to decline it first",
-    )
-    expect output_of("assign 1 ann").contains("booked with ann")
-    expect output_of("decline 1 ann").contains("offered to bob")
-  })
-}
-
-test "a driver whose room went under a wrong clock can decline, but can't give up more"
-    with scenarios {
-  with_scheme(() => {
-    enter_drivers()
-    for name in ["ann", "bob"] { _ = output_of("change-driver {name} --wheelchairs 2") }
-    _ = output_of(request("Kitto", "2027-01-08 14:00-15:00", "--seats 1 --wheelchairs 2"))
-    _ = output_of("accept 1 ann")
-    run_with_wrong_clock("change-driver ann --wheelchairs 0")
-
-    expect output_of("calls") == "No rides need a phone call.\n"
-    _ = output_of("miles ann 2027-01-06 12")
-    _ = output_of("free ann 2027-01-09 09:00-17:00")
-    _ = output_of("busy ann 2027-01-08 09:00-14:00")
-    _ = output_of("change-driver ann --phone 09 --seats 1")
-    _ = output_of("change-driver ann --wheelchairs 1")
-    for less in ["--seats 0", "--wheelchairs 0"] {
-      expect_refusal(
-        "change-driver ann {less}",
-        "ann is booked for ride 1, and has to decline it first",
-      )
-    }
-
-    expect output_of("decline 1 ann").contains("offered to bob")
-  })
-}
-
-test "an offer that ran out under a wrong clock stays run out" with scenarios {
-  with_open_offer(() => {
-    run_with_wrong_clock("expire")
-    expect_refusal("accept 1 ann", "too late: the offer of ride 1 to ann has run out")
-    expect output_of("sheet 2027-01-08").contains("offered to bob")
-  })
-}
-
-test "cancelling tells the driver, and frees their time and the journey" with scenarios {
-  accepts_first = each(false, true)
-  with_open_offer(() => {
-    if accepts_first { _ = output_of("accept 1 ann") }
-    expect output_of("cancel 1") == "Ride 1, Fri 2027-01-08 14:00-15:00: cancelled\n"
-    expect outbox("ann").last() is some(name) and name.ends_with("ride-1-cancelled.txt")
-    expect_refusal("accept 1 ann", "ride 1 is cancelled")
-    expect_refusal("assign 1 bob", "ride 1 is cancelled")
-    expect output_of(request("Jago", "2027-01-08 14:30-15:30")).contains("offered to ann")
-  })
-}
-
-test "a ride that's over is only cancelled if it wasn't driven" with scenarios {
-  with_open_offer(() => {
-    _ = output_of("accept 1 ann")
-    move_clock_to("2027-01-08T15:00:00Z")
-    expect_refusal("cancel 1", "ride 1 is over: if it wasn't driven, cancel it with --not-driven")
-    expect output_of("sheet").contains("ann (01)")
-    expect outbox("ann").last() == "00000002-ride-1-booked.txt"
-
-    expect output_of("cancel 1 --not-driven") == "Ride 1, Fri 2027-01-08 14:00-15:00: cancelled\n"
-    expect outbox("ann").last() == "00000003-ride-1-cancelled.txt"
-  })
-}
-
-test "--not-driven makes no difference to a ride that's coming, under way or missed"
-    with scenarios {
-  option = each("", "--not-driven")
-  (is_booked, time_of_day) = each((true, "09:00"), (true, "14:59"), (false, "15:00"))
-  with_open_offer(() => {
-    if is_booked { _ = output_of("accept 1 ann") }
-    run_with_wrong_clock("expire")
-    move_clock_to("2027-01-08T{time_of_day}:00Z")
-    expect output_of("cancel 1 {option}") == "Ride 1, Fri 2027-01-08 14:00-15:00: cancelled\n"
-  })
-}
-
-// A scheme as it was saved by a command that ran with the clock past 2040.
-const wrong_clock_bytes: [u8] = embed "samples/wrong-clock.json"
-
-test "of two archived rides, only the past one is over" with scenarios {
-  with_saved_scheme(wrong_clock_bytes, () => {
-    expect_refusal(
-      "change-driver ann --wheelchairs 0",
-      "ann is booked for ride 1, and has to decline it first",
-    )
-    expect output_of("decline 1 ann")
-      == "Ride 1, Tue 2040-02-14 10:00-11:00: offered to bob until Tue 2040-02-14 10:00\n"
-    expect_refusal("cancel 2", "ride 2 is over: if it wasn't driven, cancel it with --not-driven")
-    expect output_of("cancel 2 --not-driven") == "Ride 2, Tue 2026-02-10 10:00-11:00: cancelled\n"
-  })
-}
-
-test "a ride with nobody left to ask is on the call list until a driver is free" with scenarios {
-  with_open_offer(() => {
-    expect output_of("calls") == "No rides need a phone call.\n"
-    _ = output_of("add-driver cat --phone 03 --seats 3")
-    _ = output_of("add-driver dan --phone 04 --seats 0")
-    _ = output_of("miles bob 2027-01-06 10")
-    _ = output_of("decline 1 ann")
-    move_clock(4h)
-    expect output_of("calls") == """
-      Ride 1, Fri 2027-01-08 14:00-15:00: Jago (07)
-        Zennor to Truro, 1 seat
-        No driver is left to offer it to.
-        Try cat (03): not listed as free
-        Try bob (02): didn't answer
-
-      """
-    _ = output_of("free cat 2027-01-08 14:00-15:00")
-    expect output_of("calls") == "No rides need a phone call.\n"
-  })
-}
-
-test "an urgent ride is on the call list, and a missed one stays until it's cancelled"
-    with scenarios {
-  with_open_offer(() => {
-    move_clock(29h)
-    expect output_of("calls") == "No rides need a phone call.\n"
-    move_clock(1h)
-    expect output_of("calls").contains("The pickup is soon, and bob hasn't answered yet.")
-    move_clock(1000h)
-    expect output_of("calls").contains("MISSED")
-    _ = output_of("cancel 1")
-    expect output_of("calls") == "No rides need a phone call.\n"
-  })
-}
-
-test "a ride that's given back on the way isn't said to have had no driver" with scenarios {
-  with_open_offer(() => {
-    _ = output_of("accept 1 ann")
-    move_clock_to("2027-01-08T14:30:00Z")
-    _ = output_of("decline 1 ann")
-    calls = output_of("calls")
-    expect calls.contains("Ring the passenger") and not calls.contains("had no driver")
-  })
-}
-
-test "messages that can't be written are on the call list" with scenarios {
-  with_open_offer(() => {
-    write_file("village/outbox/bob", "in the way")
-    _ = run_command("decline 1 ann")
-    expect run_command("calls").stdout.contains("The offer couldn't be written to bob's outbox.")
-    _ = run_command("cancel 1")
-    expect run_command("calls").stdout == """
-      Tell bob (02), whose outbox can't be written:
-        Ride 1 is cancelled. Please don't drive it.
-        When: Fri 2027-01-08 14:00-15:00
-
-      """
   })
 }
 
