@@ -1,6 +1,12 @@
 // Offers, the answers to them, and the outboxes that they're written to.
 import server/scenarios { move_clock, read_file, remove_file, run_command, write_file }
-import ../main { expect_bad_usage, expect_refusal, outbox, output_of, with_open_offer }
+import ../main {
+  expect_bad_usage, expect_refusal, outbox, output_of, with_open_offer, with_saved_scheme,
+}
+
+// Ann's offer of ride 1 has run out, and bob is next. Only cat has the room for ride 2, which runs
+// past midnight, and she isn't listed as free. Ride 3 was missed.
+const overdue_offer_bytes: [u8] = embed "../samples/overdue-offer.json"
 
 test "any command moves an overdue offer on, even one that is refused" with scenarios {
   command = each("expire", "drivers", "sheet", "driver nobody")
@@ -69,5 +75,34 @@ test "a broken outbox delays only its own messages" with scenarios {
     remove_file("village/outbox/bob")
     expect output_of("sheet 2027-01-08").contains("offered to bob until Wed 2027-01-06 21:00")
     expect outbox("bob") == ["00000004-ride-1-offer.txt"]
+  })
+}
+
+test "a coordinator takes two answers, rings round and prints the day sheet" with scenarios {
+  with_saved_scheme(overdue_offer_bytes, () => {
+    expect_refusal("accept 1 ann", "too late: the offer of ride 1 to ann has run out")
+    expect output_of("accept 1 bob") == "Ride 1, Tue 2040-02-14 10:00-11:00: booked with bob (02)\n"
+    expect output_of("calls") == """
+      Ride 3, Tue 2026-02-10 10:00-11:00: Ms Nance (06)
+        Paul to Truro, 1 seat
+        MISSED: it has no driver, and the pickup time has passed. Ring the passenger, then cancel or assign it.
+
+      Ride 2, Tue 2040-02-14 23:00-01:00+1: Mr Kitto (07)
+        Paul to Hayle, 1 wheelchair
+        No driver is left to offer it to.
+        Try cat (03): not listed as free
+
+      """
+    expect_refusal("assign 2 ann", "ann's vehicle doesn't have the room that ride 2 needs")
+    expect output_of("assign 2 cat")
+      == "Ride 2, Tue 2040-02-14 23:00-01:00+1: booked with cat (03)\n"
+    expect output_of("sheet 2040-02-15") == """
+      Day sheet for Wednesday 2040-02-15
+      Ride  Time                          Passenger      Journey        Needs         Driver
+      2     Tue 2040-02-14 23:00-01:00+1  Mr Kitto (07)  Paul to Hayle  1 wheelchair  cat (03)
+
+      """
+    expect output_of("miles ann 2026-02-10 120") == "ann's recent mileage is 0.\n"
+    expect_refusal("init", "that folder already has a scheme")
   })
 }
