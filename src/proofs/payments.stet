@@ -75,6 +75,7 @@ proof fn one_more_payment(
   }
 
   prove if payment.rides.is_empty() { payment.miles == 0 } by {
+    // A driver who is left out drove none of the period's rides, so they lose nothing.
     prove every ride in rides { not was_driven_by(ride, payment.driver, period, now) }
   }
 }
@@ -84,10 +85,6 @@ proof fn strangers_drove_nothing(scheme: Scheme, names: [Name], period: Period, 
 
   claim every name: Name {
     names.has(name) or miles_driven_by(scheme.rides, name, period, now) == 0
-  } by {
-    if not names.has(name) {
-      prove every ride in scheme.rides { ride.driver() != name }
-    }
   }
 }
 

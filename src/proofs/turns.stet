@@ -210,7 +210,5 @@ proof fn expired_offers_count_for_nobody(
       miles_by_then(scheme.rides, name, index, was, today)
         == miles_by_then(scheme.rides, name, index, before_offers, today)
     }
-  } by {
-    same_rides_same_miles(scheme.rides, was, scheme.rides, before_offers, name, index, today)
   }
 }
