@@ -141,7 +141,7 @@ two coming rides at once, is reported as damaged and left alone.
   compared with a plain model, over drawn runs of commands, broken outboxes and wrong clocks.
 - Samples show that older schemes still open. Other tests cover the exit codes, file permissions and
   symbolic links, though none uses two real logins.
-- Every command is run on a scheme of 200 drivers and 31,000 rides. Each took under a second when measured.
+- Every command is run on a scheme of 200 drivers and 31,000 rides. The slowest took about a second.
 
 ## For programmers
 src/main.stet reads the command line, src/commands.stet runs each command, and src/store.stet loads and
